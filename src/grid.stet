@@ -5,6 +5,14 @@ pub const cell_count = side * side
 
 pub type Cell = Int where 0 <= it < cell_count
 
+// How much material a cell holds, where 0 is air.
+pub type Density = Int where 0 <= it <= solid
+
+// The density of everything in a lineup.
+pub const solid = 8
+
+pub type Contents = List<Density> where it.size == cell_count
+
 // Returns the cell in this column and row, or none if that's outside the crate.
 pub fn cell_at(x: Int, y: Int) -> Cell? {
   if 0 <= x < side and 0 <= y < side { y * side + x } else { none }
