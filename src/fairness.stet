@@ -1,0 +1,96 @@
+// Decides whether a choice of angles lets a player tell the items of a lineup apart. It judges the
+// same sharpened pictures that the screen would show.
+import ./beam { Direction }
+import ./grid { Cell, Contents }
+import ./items { Item }
+import ./picture { Picture }
+import ./scan
+
+// Shades that are this far apart, out of twelve, are easy to tell apart.
+const visible_gap = 4
+
+// From this shade up, a cell looks solid.
+const solid_shade = 6
+
+// What the player would see if this item were in the crate.
+pub data Sighting { item: Item, picture: Picture }
+
+pub fn sighting(item: Item, packing: Contents, plan: [Direction]) -> Sighting {
+  contents = item.packed_in(packing)
+  scans = plan.map(direction => scan.measure(contents, direction))
+  Sighting { item, picture: picture.sharpened(scans) }
+}
+
+// A clue is a cell that only one of the two items fills, and that's plainly brighter in its
+// picture.
+fn is_clue(answer: Sighting, decoy: Sighting, cell: Cell) -> Bool {
+  gap = answer.picture[cell] - decoy.picture[cell]
+  match (answer.item.fills(cell), decoy.item.fills(cell)) {
+    (true, false) => gap >= visible_gap
+    (false, true) => -gap >= visible_gap
+    else => false
+  }
+}
+
+// A lone cell could be a streak, so the pictures have to differ by a patch of two by two clues.
+fn has_patch_of_clues(answer: Sighting, decoy: Sighting) -> Bool {
+  for y in 0..grid.side - 1 {
+    for x in 0..grid.side - 1 {
+      corner = y * grid.side + x
+      if is_clue(answer, decoy, corner)
+          and is_clue(answer, decoy, corner + 1)
+          and is_clue(answer, decoy, corner + grid.side)
+          and is_clue(answer, decoy, corner + grid.side + 1) {
+        return true
+      }
+    }
+  }
+
+  false
+}
+
+// The player never sees the decoy's picture. So where the silhouettes disagree, the answer's own
+// picture has to side with the answer in at least four cells out of five.
+fn points_to_answer(answer: Sighting, decoy: Item) -> Bool {
+  var disputed = 0, won = 0
+  for cell in 0..grid.cell_count {
+    is_solid = answer.item.fills(cell)
+    if is_solid != decoy.fills(cell) {
+      disputed += 1
+      if (answer.picture[cell] >= solid_shade) == is_solid { won += 1 }
+    }
+  }
+
+  5 * won >= 4 * disputed
+}
+
+pub fn visibly_separates(answer: Sighting, decoy: Sighting) -> Bool {
+  // Pictures that look alike never pass, and nor do items with the same silhouette.
+  claim if result {
+    any cell in 0..grid.cell_count {
+      (answer.picture[cell] - decoy.picture[cell]).abs() >= 4
+        and answer.item.fills(cell) != decoy.item.fills(cell)
+    }
+  }
+
+  points_to_answer(answer, decoy.item) and has_patch_of_clues(answer, decoy)
+}
+
+// Returns whether these angles would show up the answer, whichever item of the lineup it is.
+pub fn is_fair(lineup: [Item], packing: Contents, plan: [Direction]) -> Bool {
+  claim result == every a in 0..lineup.size {
+    every d in 0..lineup.size {
+      a == d
+        or visibly_separates(sighting(lineup[a], packing, plan), sighting(lineup[d], packing, plan))
+    }
+  }
+
+  sightings = lineup.map(item => sighting(item, packing, plan))
+  for a, answer in sightings {
+    for d, decoy in sightings {
+      if a != d and not visibly_separates(answer, decoy) { return false }
+    }
+  }
+
+  true
+}

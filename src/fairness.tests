@@ -1,0 +1,50 @@
+const empty: Contents = List.filled(784, 0)
+const kettle = Item { kind: :kettle, model: :one }
+const anchor = Item { kind: :anchor, model: :one }
+
+// These two differ only in how high the hammer's grip is.
+const low_grip = Item { kind: :hammer, model: :one }
+const high_grip = Item { kind: :hammer, model: :three }
+
+// Returns a sighting that has one shade for the item, and one for everything else.
+fn drawn(item: Item, inside: picture.Shade, outside: picture.Shade) -> Sighting {
+  Sighting {
+    item,
+    picture: List.filled_by(784, cell => if item.fills(cell) { inside } else { outside }),
+  }
+}
+
+test "a few angles separate a kettle from an anchor, and none don't" {
+  expect is_fair([kettle, anchor], empty, [0, 3, 6, 9])
+  expect not is_fair([kettle, anchor], empty, [])
+}
+
+test "an angle that looks along the difference doesn't separate twins" {
+  expect not is_fair([low_grip, high_grip], empty, [0])
+  expect is_fair([low_grip, high_grip], empty, [0, 3, 6, 9])
+}
+
+test "one decoy that can't be told apart spoils the lineup" {
+  expect not is_fair([kettle, anchor, kettle], empty, [0, 2, 4, 6, 8, 10])
+}
+
+test "packing that's as dense as the item hides it from every angle" {
+  expect not is_fair([kettle, anchor], List.filled(784, 8), [0, 1, 2, 3, 4, 5, 6, 7, 8, 9, 10, 11])
+}
+
+test "a faint difference isn't enough" {
+  expect visibly_separates(drawn(kettle, 7, 3), drawn(anchor, 7, 3))
+  expect not visibly_separates(drawn(kettle, 7, 4), drawn(anchor, 7, 4))
+}
+
+test "a picture that differs from the decoy's still has to look like the answer" {
+  expect not visibly_separates(drawn(kettle, 5, 0), drawn(anchor, 5, 0))
+  expect not visibly_separates(drawn(kettle, 11, 6), drawn(anchor, 11, 6))
+}
+
+test "scattered clues aren't enough" {
+  answer = drawn(kettle, 11, 0)
+  var decoy = drawn(anchor, 11, 0)
+  for cell in 0..784 by 2 { decoy.picture[cell] = answer.picture[cell] }
+  expect not visibly_separates(answer, decoy)
+}
