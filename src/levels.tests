@@ -1,0 +1,28 @@
+test "the first crate is a kettle or an anchor, with no packing" (seed: u8) {
+  var rng = random.new(seed)
+  lineup = Level.first_day.draw_lineup(edit rng)
+  expect lineup.map(item => item.kind) == [:kettle, :anchor]
+  expect Level.first_day.draw_packing(lineup, edit rng).sum() == 0
+}
+
+test "the last crate has four near twins among dense packing" (seed: u8) {
+  var rng = random.new(seed)
+  lineup = Level.last_call.draw_lineup(edit rng)
+  expect lineup.size == 4 and lineup.all(item => item.kind == lineup[0].kind)
+  expect Level.last_call.draw_packing(lineup, edit rng).sum() > 784 * 5 / 2
+}
+
+test "a lineup has two to four different items, and no lump is where one could be" (seed: u8) {
+  var rng = random.new(seed)
+  for level in Level.all {
+    lineup = level.draw_lineup(edit rng)
+    expect 2 <= lineup.size <= 4 and Set.of(lineup).size == lineup.size
+    for cell, density in level.draw_packing(lineup, edit rng) {
+      if density > level.straw { expect not lineup.any(item => item.fills(cell)) }
+    }
+  }
+}
+
+test "the levels follow one another, and then end" {
+  expect Level.first_day.next() == :odds_and_ends and Level.last_call.next() is none
+}
