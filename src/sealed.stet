@@ -1,0 +1,92 @@
+// A sealed crate. The answer is private to this module, and only gets out by `scan` or `open`.
+import random { Rng }
+import ./beam { Direction }
+import ./fairness
+import ./grid { Contents }
+import ./items { Item }
+import ./levels { Allowance, Level }
+import ./scan { Scan }
+
+pub type Crate {
+  pub readonly lineup: List<Item>,
+  pub readonly allowance: Allowance,
+  packing: Contents,
+  answer: Size,  // A position in the lineup.
+  plan: List<Direction>,
+}
+  claim @answer < @lineup.size
+
+  // Every crate can be solved within its allowance.
+  claim @plan.size <= @allowance and fairness.is_fair(@lineup, @packing, @plan)
+
+// What's found when a crate is opened. `plan` has the angles that were checked before the deal.
+pub data Truth { answer: Size, contents: Contents, plan: List<Direction> }
+
+// After this many choices of angles, it's quicker to start again with another lineup and packing.
+const plans_to_try = 24
+
+// Keeps drawing crates until one passes the check. The answer is picked only after that, so a
+// player learns nothing about it from the fact that this crate was dealt.
+pub fn deal(level: Level, edit rng: Rng) -> Crate {
+  claim result.allowance == level.allowance
+
+  loop {
+    lineup = level.draw_lineup(edit rng)
+    packing = level.draw_packing(lineup, edit rng)
+    if find_plan(lineup, packing, level.allowance, edit rng) is some(plan) {
+      answer = rng.below(lineup.size)
+      return Crate { lineup, allowance: level.allowance, packing, answer, plan }
+    }
+  }
+}
+
+fn find_plan(
+  lineup: [Item],
+  packing: Contents,
+  allowance: Allowance,
+  edit rng: Rng,
+) -> List<Direction>? {
+  claim if result is some(plan) {
+    plan.size <= allowance and fairness.is_fair(lineup, packing, plan)
+  }
+
+  for _ in 0..plans_to_try {
+    plan = draw_plan(allowance, edit rng)
+    if fairness.is_fair(lineup, packing, plan) { return plan }
+  }
+
+  none
+}
+
+// Picks a direction from each of `count` sectors, since angles that are spread out show the most.
+fn draw_plan(count: Allowance, edit rng: Rng) -> List<Direction> {
+  claim result.size == count
+
+  start = rng.below(beam.direction_count)
+  var plan = List<Direction>()
+  for sector in 0..count {
+    invariant plan.size == sector
+
+    first = sector * beam.direction_count / count
+    end = (sector + 1) * beam.direction_count / count
+    plan.push((start + rng.between(first, end - 1)) % beam.direction_count)
+  }
+
+  plan.sorted()
+}
+
+pub fn Crate.scan(self, direction: Direction) -> Scan {
+  // What's scanned is what will be found.
+  claim result == scan.measure(@open().contents, direction)
+
+  scan.measure(@contents(), direction)
+}
+
+pub fn Crate.open(self) -> Truth {
+  claim result.answer == @answer and result.plan == @plan
+  claim result.contents == @lineup[result.answer].packed_in(@packing)
+
+  Truth { answer: @answer, contents: @contents(), plan: @plan }
+}
+
+fn Crate.contents(self) -> Contents { @lineup[@answer].packed_in(@packing) }
