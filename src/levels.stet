@@ -10,7 +10,7 @@ pub type Allowance = Int where 1 <= it <= 5
 // density, with lumps of scrap in it.
 pub table Level | title: Str | kinds: Size | models: Size | straw: Density | lumps: Size
     | allowance: Allowance {
-  first_day     | "First day"       | 2 | 1 | 0 | 0  | 4
+  first_day     | "First day"       | 2 | 1 | 0 | 0  | 3
   odds_and_ends | "Odds and ends"   | 4 | 1 | 0 | 2  | 3
   padded        | "Packed in straw" | 4 | 1 | 2 | 5  | 4
   twins         | "Twins"           | 2 | 2 | 0 | 3  | 4

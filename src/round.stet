@@ -1,0 +1,104 @@
+// One crate, from its first scan to its opening.
+import ./beam { Direction }
+import ./items { Item }
+import ./levels { Allowance }
+import ./picture { Picture }
+import ./scan { Scan }
+import ./sealed { Crate, Truth }
+
+pub const points_for_naming = 100
+pub const points_per_saved_scan = 25
+
+pub type Round {
+  crate: Crate,
+  pub readonly scans: List<Scan>,
+  pub readonly smeared: Picture,
+  pub readonly sharpened: Picture,
+  // The position in the lineup that the player named. The crate is sealed until there's one.
+  pub readonly guess: Size?,
+}
+  // The pictures come from the scans taken, and from nothing else.
+  claim @smeared == picture.smeared(@scans) and @sharpened == picture.sharpened(@scans)
+
+  // The scans are true ones, of this crate.
+  claim every taken in @scans { taken == @crate.scan(taken.direction) }
+
+  // The power is never overdrawn, or spent twice on the same rays.
+  claim @scans.size <= @crate.allowance
+  claim every i in 0..@scans.size {
+    every j in 0..i { @scans[i].direction != @scans[j].direction }
+  }
+
+pub type ScanOutcome = taken | repeated | out_of_power | already_open
+
+pub fn Round.new(take crate: Crate) -> Round {
+  claim result.scans.is_empty() and result.guess is none
+
+  scans = List<Scan>()
+  Round {
+    crate,
+    smeared: picture.smeared(scans),
+    sharpened: picture.sharpened(scans),
+    scans,
+    guess: none,
+  }
+}
+
+pub fn Round.lineup(self) -> [Item] { @crate.lineup }
+
+pub fn Round.allowance(self) -> Allowance { @crate.allowance }
+
+pub fn Round.scans_left(self) -> Int { @crate.allowance - @scans.size }
+
+pub fn Round.has_scanned(self, direction: Direction) -> Bool {
+  @scans.any(taken => taken.direction == direction)
+}
+
+pub fn Round.take_scan(edit self, direction: Direction) -> ScanOutcome {
+  // A new direction is never refused while the crate is sealed and there's power.
+  claim (result is :taken)
+    == (@guess is none
+      and (old @scans).size < @crate.allowance
+      and every taken in old @scans { taken.direction != direction })
+  claim @scans == if result is :taken { old @scans + [@crate.scan(direction)] } else { old @scans }
+  claim @crate == old @crate and @guess == old @guess
+
+  if @guess is not none { return :already_open }
+  if @has_scanned(direction) { return :repeated }
+  if @scans_left() == 0 { return :out_of_power }
+
+  @scans.push(@crate.scan(direction))
+  @smeared = picture.smeared(@scans)
+  @sharpened = picture.sharpened(@scans)
+  :taken
+}
+
+// Names an item, which opens the crate.
+pub fn Round.name(edit self, choice: Size) {
+  require choice < @crate.lineup.size
+
+  // Only the first guess counts, and opening the crate doesn't touch up the pictures.
+  claim @guess == ((old @guess) else choice)
+  claim self == Round { ..old self, guess: @guess }
+
+  if @guess is none { @guess = choice }
+}
+
+pub fn Round.truth(self) -> Truth? {
+  claim if @guess is none { result is none } else { result == @crate.open() }
+
+  if @guess is none { none } else { @crate.open() }
+}
+
+pub fn Round.points(self) -> Int {
+  claim result
+    == if @guess == @crate.open().answer { 100 + 25 * (@crate.allowance - @scans.size) } else { 0 }
+
+  // Using up the power never makes a right answer worthless, and the score gives nothing away.
+  claim if @guess == @crate.open().answer { result >= 100 }
+  claim if @guess is none { result == 0 }
+
+  truth = @truth() else return 0
+  if @guess != truth.answer { return 0 }
+  points_for_naming + points_per_saved_scan * @scans_left()
+}
