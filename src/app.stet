@@ -1,8 +1,35 @@
 // The state of the interface, and what the player can do to it.
 import ./beam { Position }
+import ./picture { Picture }
+import ./round { ScanOutcome }
+import ./shift { Shift }
 
-pub type App { pub readonly position: Position = 0 }
+pub type App {
+  pub readonly shift: Shift,
+  pub readonly position: Position = 0,
+  pub readonly is_aiming: Bool = true,
+  pub readonly is_filter_on: Bool = true,
+  // What came of the last key, if that asked for a scan.
+  pub readonly last_scan: ScanOutcome? = none,
+}
 
-pub fn App.new() -> App { App {} }
+pub fn App.new(seed: u32) -> App { App { shift: Shift.new(seed) } }
 
-pub fn App.swing(edit self, steps: i8) { @position = beam.swing(@position, steps) }
+pub fn App.swing(edit self, steps: i8) {
+  @position = beam.swing(@position, steps)
+  @is_aiming = true
+  @last_scan = none
+}
+
+pub fn App.stop_aiming(edit self) { @is_aiming = false }
+
+pub fn App.take_scan(edit self) {
+  @last_scan = @shift.take_scan(beam.direction(@position))
+  @is_aiming = false
+}
+
+pub fn App.toggle_filter(edit self) { @is_filter_on = not @is_filter_on }
+
+pub fn App.picture(self) -> Picture {
+  if @is_filter_on { @shift.round.sharpened } else { @shift.round.smeared }
+}

@@ -17,20 +17,20 @@ pub fn direction(position: Position) -> Direction { position % direction_count }
 
 pub fn degrees(position: Position) -> Int { position * degrees_per_step }
 
-// A cell as the beam sees it, measured in cells from the crate's center.
+// A square of a grid as the beam sees it, measured in squares from the grid's center.
 pub data Offset {
   across: F64,
   toward_lamp: F64,
-  // How far apart the cell and its neighbor are, across the beam. With shadows this wide, a row or
-  // a column of cells covers the rays without gaps or overlaps.
+  // How far apart the square and its neighbor are, across the beam. With shadows this wide, a row
+  // or a column of squares covers the rays without gaps or overlaps.
   shadow_width: F64,
 }
 
-// The column and row may be outside the crate.
-pub fn offset(position: Position, x: Int, y: Int) -> Offset {
+// The grid has `side` squares each way, and the column and row may be outside it.
+pub fn offset(position: Position, x: Int, y: Int, side: Int = grid.side) -> Offset {
   angle = F64(degrees(position)).to_radians()
   (sin, cos) = (angle.sin(), angle.cos())
-  center = F64(grid.side - 1) / 2.0
+  center = F64(side - 1) / 2.0
   (right, down) = (F64(x) - center, F64(y) - center)
   Offset {
     across: right * cos + down * sin,

@@ -10,7 +10,11 @@ import ./app { App }
 import ./view
 
 // Scan a sealed crate from a few angles, and work out what's inside.
-data Options is cli.Cli {}
+data Options {
+  seed: u32?,  // deal the same crates as another game with this seed
+}
+
+Options is cli.Cli { seed as "--seed N" }
 
 // How long the program has to finish after a signal such as SIGTERM.
 const time_to_stop = 5s
@@ -29,8 +33,8 @@ fn run_on_screen(edit app: App) -> ui.Ending {
 }
 
 fn main() -> u8 {
-  _ = cli.read<Options>("crate") catch e { return cli.report(e) }
-  var app = App.new()
+  options = cli.read<Options>("crate") catch e { return cli.report(e) }
+  var app = App.new(options.seed else u32(Random.below(1_000_000)))
   ending = run_on_screen(edit app) catch e {
     return io.report(1, "crate: can't use the terminal: {e}")
   }

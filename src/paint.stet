@@ -31,45 +31,32 @@ pub fn centered(edit frame: Frame, area: Area, row: Int, words: Str, ink: Ink = 
   text(edit frame, area.left + (area.columns - tui.display_width(words)) / 2, row, words, ink)
 }
 
-// Returns the largest area in the middle of `room` that has the shape of an image of this size.
-pub fn fit(room: Area, width: Int, height: Int) -> Area {
-  columns = min(room.columns, 2 * room.rows * width / height)
-  rows = columns * height / width / 2
-  Area {
-    left: room.left + (room.columns - columns) / 2,
-    top: room.top + (room.rows - rows) / 2,
-    columns,
-    rows,
-  }
-}
-
-// Stretches an image over the area. Pixels are repeated and never blended, so a larger terminal
-// shows the same shades as a small one.
-pub fn image(edit frame: Frame, area: Area, width: Int, height: Int, ink_at: fn(Int, Int) -> Ink) {
+// Fills the area with pixels, which are numbered from its top left.
+pub fn pixels(edit frame: Frame, area: Area, ink_at: fn(Int, Int) -> Ink) {
   for row in 0..area.rows {
-    upper_y = source_pixel(2 * row, 2 * area.rows, height)
-    lower_y = source_pixel(2 * row + 1, 2 * area.rows, height)
-    for column in 0..area.columns {
-      x = source_pixel(column, area.columns, width)
-      (upper, lower) = (ink_at(x, upper_y), ink_at(x, lower_y))
+    for x in 0..area.columns {
+      (upper, lower) = (ink_at(x, 2 * row), ink_at(x, 2 * row + 1))
       glyph = if upper == lower { " " } else { "▀" }
-      frame.put(area.left + column, area.top + row, glyph, style(upper, lower))
+      frame.put(area.left + x, area.top + row, glyph, style(upper, lower))
     }
   }
 }
 
-// Returns the image's pixel that's under the middle of the screen's pixel `at`.
-fn source_pixel(at: Int, screen_size: Int, image_size: Int) -> Int {
-  (2 * at + 1) * image_size / (2 * screen_size)
+// Draws a bar in each of the area's columns, given its height in eighths of a row.
+pub fn bars(edit frame: Frame, area: Area, ink: Ink, height_at: fn(Int) -> Int) {
+  for x in 0..area.columns {
+    height = height_at(x)
+    for row in 0..area.rows {
+      glyph = eighths[(height - 8 * row).clamp(0, 8)]
+      text(edit frame, area.left + x, area.bottom() - 1 - row, glyph, ink)
+    }
+  }
 }
 
-test "an image fits its room and keeps its shape" {
-  room = Area { left: 0, top: 1, columns: 60, rows: 17 }
-  expect fit(room, 40, 34) == Area { left: 10, top: 1, columns: 40, rows: 17 }
-  expect fit(Area { ..room, rows: 41 }, 20, 20) == Area { left: 0, top: 6, columns: 60, rows: 30 }
-}
+const eighths = [" ", "▁", "▂", "▃", "▄", "▅", "▆", "▇", "█"]
 
-test "stretching an image loses none of its pixels" (extra: u8) {
-  shown = List.filled_by(40 + Int(extra), at => source_pixel(at, 40 + Int(extra), 40))
-  expect shown.is_sorted() and Set.of(shown) == Set.of(List.filled_by(40, x => x))
+test "bars stand on the bottom row" {
+  var frame = Frame.new((3, 2))
+  bars(edit frame, Area { left: 0, top: 0, columns: 3, rows: 2 }, normal, x => 1 + 6 * x)
+  expect frame.text().lines() == ["  ▅", "▁▇█"]
 }

@@ -1,54 +1,102 @@
-// Draws the crate in the scanner, with the beam around it.
+// Draws the scanner: the picture with the beam around it, and a scan's profile.
 import extra/tui { Frame }
-import ./beam { Position }
+import ./beam { Direction, Position }
 import ./grid { Cell }
+import ./layout { Layout, Zoom }
 import ./paint { Area, Ink }
+import ./picture { Picture }
+import ./scan { Scan }
 
-// The pixels beside and above the crate's cells, which hold its wall and the beam.
-const side_margin = 6
-const top_margin = 3
-pub const width = grid.side + 2 * side_margin
-pub const height = grid.side + 2 * top_margin
+// From black through blue to white. Each is lighter than the one before.
+pub const shades: [Ink; 12] = [16, 233, 17, 18, 24, 25, 31, 38, 45, 87, 159, 231]
 
 const wall: Ink = 94
+const scanned_mark: Ink = 215
 const lamp: Ink = 226
-const ray: Ink = 142
+const ray: Ink = 100
 
-// Only a few rays are drawn, this many cells apart.
-const ray_spacing = 7.0
-const lamp_radius = 3.0
+// How many cells the lamp reaches out from the crate, counting its wall.
+const lamp_depth = 3
 
-// Draws the crate's wall, with `inside` for its cells and `outside` for what's around it. Both use
-// the crate's own columns and rows.
+pub data Scanner {
+  picture: Picture,
+  scanned: List<Direction>,
+  beam: Position?,
+  // The rays hide some of the picture, so they only cross it while the player is aiming.
+  is_aiming: Bool,
+}
+
+// Draws a crate in the middle of the area. `inside` and `outside` get a pixel's column and row,
+// counted from the crate's first cell.
 pub fn draw_crate(
   edit frame: Frame,
   area: Area,
-  inside: fn(Cell) -> Ink,
-  outside: fn(Int, Int) -> Ink,
+  zoom: Zoom,
+  inside: fn(Cell, Int, Int) -> Ink,
+  outside: fn(Bool, Int, Int) -> Ink?,
 ) {
-  paint.image(edit frame, area, width, height, (column, row) => {
-    (x, y) = (column - side_margin, row - top_margin)
-    if grid.cell_at(x, y) is some(cell) { return inside(cell) }
-    if -1 <= x <= grid.side and -1 <= y <= grid.side { wall } else { outside(x, y) }
+  (side, thickness) = (zoom.pixels(grid.side), zoom.half_pixels / 2)
+  paint.pixels(edit frame, area, (column, row) => {
+    (x, y) = (column - (area.columns - side) / 2, row - (2 * area.rows - side) / 2)
+    if grid.cell_at(zoom.cell(x), zoom.cell(y)) is some(cell) { return inside(cell, x, y) }
+
+    is_wall = -thickness <= min(x, y) and max(x, y) < side + thickness
+    outside(is_wall, x, y) else if is_wall { wall } else { paint.backdrop }
   })
 }
 
-// Returns the color of the lamp or a ray, if there's one at this column and row of the crate.
-pub fn beam_ink(position: Position, x: Int, y: Int) -> Ink? {
-  offset = beam.offset(position, x, y)
-  is_outside = grid.cell_at(x, y) is none
-  if is_outside and offset.toward_lamp > 0.0 and offset.across.abs() < lamp_radius { return lamp }
+pub fn draw(edit frame: Frame, layout: Layout, scanner: Scanner) {
+  side = layout.zoom.pixels(grid.side)
+  draw_crate(
+    edit frame,
+    layout.scanner,
+    layout.zoom,
+    (cell, x, y) => {
+      if scanner.is_aiming and scanner.beam is some(position) and is_ray(position, x, y, side) {
+        return ray
+      }
 
-  nearest_ray = ((offset.across / ray_spacing).floor() + 0.5) * ray_spacing
-  if (offset.across - nearest_ray).abs() < offset.shadow_width / 2.0 { ray } else { none }
+      shades[scanner.picture[cell]]
+    },
+    (is_wall, x, y) => {
+      if not is_wall { return beam_ink(try scanner.beam, x, y, side) }
+
+      is_marked =
+        scanner.scanned.any(direction => beam.offset(direction, x, y, side).across.abs() < 1.0)
+      if is_marked { scanned_mark } else { none }
+    },
+  )
+}
+
+// Returns the color of the lamp or a ray at this pixel, around a crate that's `side` pixels wide.
+fn beam_ink(position: Position, x: Int, y: Int, side: Int) -> Ink? {
+  offset = beam.offset(position, x, y, side)
+  cells_from_crate = max(-min(x, y), max(x, y) - side + 1) * grid.side / side
+  is_facing = offset.toward_lamp > 0.0 and offset.across.abs() < F64(side) / 9.0
+  if is_facing and cells_from_crate <= lamp_depth { return lamp }
+  if is_ray(position, x, y, side) { ray } else { none }
+}
+
+// Only four of the rays are drawn, each a pixel wide.
+fn is_ray(position: Position, x: Int, y: Int, side: Int) -> Bool {
+  offset = beam.offset(position, x, y, side)
+  distance = offset.across.abs()
+  [side / 8, side * 3 / 8].any(at => (distance - F64(at) - 0.5).abs() < offset.shadow_width / 2.0)
+}
+
+// Draws a scan as a bar for each ray. `peak` is the amount that fills the height.
+pub fn draw_profile(edit frame: Frame, layout: Layout, taken: Scan, peak: Int, ink: Ink) {
+  paint.bars(edit frame, layout.profile, ink, x => {
+    (taken.profile[layout.zoom.cell(x)] * 8 * layout.profile.rows).ceil_div(peak)
+  })
 }
 
 test "the lamp is on the side that the beam comes from" {
-  expect beam_ink(0, 14, -2) == lamp and beam_ink(0, 14, 29) is none
-  expect beam_ink(18, -2, 14) == lamp and beam_ink(18, 29, 14) is none
+  expect beam_ink(0, 14, -2, 28) == lamp and beam_ink(0, 14, 29, 28) is none
+  expect beam_ink(18, -2, 14, 28) == lamp and beam_ink(18, 29, 14, 28) is none
 }
 
 test "rays run straight through the crate" {
-  expect beam_ink(0, 10, each(-3..31)) == ray
-  expect beam_ink(0, 9, 5) is none
+  expect is_ray(0, 10, each(-3..31), 28)
+  expect not is_ray(0, 9, 5, 28)
 }
