@@ -9,6 +9,8 @@ pub type App {
   pub readonly position: Position = 0,
   pub readonly is_aiming: Bool = true,
   pub readonly is_filter_on: Bool = true,
+  // The position in the lineup that Enter would name.
+  pub readonly choice: Size? = none,
   // What came of the last key, if that asked for a scan.
   pub readonly last_scan: ScanOutcome? = none,
 }
@@ -27,6 +29,21 @@ pub fn App.take_scan(edit self) {
   @last_scan = @shift.take_scan(beam.direction(@position))
   @is_aiming = false
 }
+
+// A number that isn't in the lineup is ignored.
+pub fn App.choose(edit self, choice: Size) {
+  if choice >= @shift.round.lineup().size { return }
+
+  @choice = choice
+  @last_scan = none
+}
+
+pub fn App.open_crate(edit self) {
+  choice = @choice else return
+  @shift.name(choice)
+}
+
+pub fn App.is_open(self) -> Bool { @shift.round.guess is not none }
 
 pub fn App.toggle_filter(edit self) { @is_filter_on = not @is_filter_on }
 

@@ -1,25 +1,41 @@
-// Draws the main screen, on which a crate is scanned.
+// Draws the main screen, on which a crate is scanned and then opened.
 import extra/tui { Frame }
 import ./app { App }
 import ./beam
+import ./items { Item }
 import ./layout { Layout }
 import ./levels { Level }
+import ./lineup_view
 import ./paint
+import ./round { Round, points_per_saved_scan }
 import ./scanner_view { Scanner }
+import ./truth_view
 
 pub fn draw(edit frame: Frame, layout: Layout, app: App) {
+  round = app.shift.round
   draw_header(edit frame, layout, app)
   scanner_view.draw(edit frame, layout, Scanner {
     picture: app.picture(),
-    scanned: app.shift.round.scans.map(taken => taken.direction),
-    beam: app.position,
+    scanned: round.scans.map(taken => taken.direction),
+    beam: if app.is_open() { none } else { app.position },
     is_aiming: app.is_aiming,
   })
 
   draw_profile(edit frame, layout, app)
 
-  paint.centered(edit frame, layout.screen, frame.rows - 2, message(app))
-  keys = "arrows swing  Space scan  f filter  q quit"
+  if (round.truth(), round.guess) is (some(truth), some(guess)) {
+    (answer, named) = (round.lineup()[truth.answer], round.lineup()[guess])
+    truth_view.draw(edit frame, layout, truth, answer, named)
+    draw_footer(edit frame, layout, verdict(round, named), "f filter  q quit")
+  } else {
+    lineup_view.draw(edit frame, layout, round.lineup(), app.choice)
+    keys = "arrows swing  Space scan  1-{round.lineup().size} pick  Enter open  f filter  q quit"
+    draw_footer(edit frame, layout, advice(app), keys)
+  }
+}
+
+fn draw_footer(edit frame: Frame, layout: Layout, message: Str, keys: Str) {
+  paint.centered(edit frame, layout.screen, frame.rows - 2, message)
   paint.centered(edit frame, layout.screen, frame.rows - 1, keys, paint.muted)
 }
 
@@ -53,16 +69,31 @@ fn draw_profile(edit frame: Frame, layout: Layout, app: App) {
   paint.centered(edit frame, layout.profile, layout.profile.bottom(), caption, paint.muted)
 }
 
-fn message(app: App) -> Text {
+fn advice(app: App) -> Text {
   round = app.shift.round
   if app.last_scan == :repeated {
     return "Those rays are already scanned, so no power was used."
   }
 
-  if app.last_scan == :out_of_power { return "There's no power for another scan." }
+  if app.last_scan == :out_of_power { return "There's no power for another scan. Pick by number." }
+
+  stake = round.points_at_stake()
+  if app.choice is some(choice) {
+    return "Enter names the {round.lineup()[choice].name()} and opens the crate, for {stake} points."
+  }
+
   if round.scans.is_empty() {
     return "Swing the beam with the arrows, and press Space to scan."
   }
 
-  "{round.scans_left().with_noun("scan", "scans")} left."
+  if round.scans_left() == 0 {
+    return "That was the last scan. Pick by number, for {stake} points."
+  }
+
+  "Pick by number for {stake} points, or spend {points_per_saved_scan} on another scan."
+}
+
+fn verdict(round: Round, named: Item) -> Text {
+  if round.points() == 0 { return "A miss: you named the {named.name()}." }
+  "Right! {round.points()} points, with {round.scans_left().with_noun("scan", "scans")} to spare."
 }

@@ -8,6 +8,7 @@ pub const backdrop: Ink = 233
 pub const normal: Ink = 252
 pub const muted: Ink = 245
 pub const accent: Ink = 220
+pub const alarm: Ink = 203
 
 pub data Area { left: Int, top: Int, columns: Int, rows: Int }
 

@@ -90,6 +90,11 @@ pub fn Round.truth(self) -> Truth? {
   if @guess is none { none } else { @crate.open() }
 }
 
+// What the right answer would score now.
+pub fn Round.points_at_stake(self) -> Int {
+  points_for_naming + points_per_saved_scan * @scans_left()
+}
+
 pub fn Round.points(self) -> Int {
   claim result
     == if @guess == @crate.open().answer { 100 + 25 * (@crate.allowance - @scans.size) } else { 0 }
@@ -100,5 +105,5 @@ pub fn Round.points(self) -> Int {
 
   truth = @truth() else return 0
   if @guess != truth.answer { return 0 }
-  points_for_naming + points_per_saved_scan * @scans_left()
+  @points_at_stake()
 }

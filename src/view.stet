@@ -17,7 +17,8 @@ pub fn show(edit app: App) {
   ui.with_size((columns, rows) => {
     // Keys are ignored while the game is hidden, so that no scan is spent unseen.
     layout = layout.of(columns, rows) else return ask_for_room(columns, rows)
-    handle_scanner(edit app)
+    if ui.is_pressed(:char('f')) { app.toggle_filter() }
+    if not app.is_open() { handle_sealed_crate(edit app) }
     ui.canvas((edit frame) => draw(edit frame, layout, app))
   })
 }
@@ -27,13 +28,16 @@ fn ask_for_room(columns: Int, rows: Int) {
   ui.text("This terminal is {columns} by {rows}. Make it at least {needed}, or press q to quit.")
 }
 
-fn handle_scanner(edit app: App) {
+fn handle_sealed_crate(edit app: App) {
   if ui.is_pressed(:right) { app.swing(1) }
   if ui.is_pressed(:left) { app.swing(-1) }
   if ui.is_pressed(:up) { app.swing(quarter_turn) }
   if ui.is_pressed(:down) { app.swing(-quarter_turn) }
   if ui.is_pressed(:char(' ')) { app.take_scan() }
-  if ui.is_pressed(:char('f')) { app.toggle_filter() }
+  if ui.is_pressed(:enter) { app.open_crate() }
+  for at, digit in ['1', '2', '3', '4'] {
+    if ui.is_pressed(:char(digit)) { app.choose(at) }
+  }
 
   // The timer is named after the position, so each swing starts it again.
   hides_picture = app.is_aiming and not app.shift.round.scans.is_empty()

@@ -1,6 +1,9 @@
 import ./grid
 import ./picture
+import ./scan
 import ./scanner_view
+import ./sealed { Truth }
+import ./truth_view
 
 const right = "\x1b[C"
 const left = "\x1b[D"
@@ -47,6 +50,13 @@ fn shows_picture(frame: Frame, expected: picture.Picture) -> Bool {
   crate_colors(frame, 6) == expected.map(shade => tui.Color.numbered(scanner_view.shades[shade]))
 }
 
+// Opens a copy of the crate.
+fn Game.peek(self) -> Truth {
+  var round = copy @app.shift.round
+  round.name(0)
+  round.truth() else panic("it was opened")
+}
+
 test "the arrows swing the beam all the way around" {
   expect screen_after("").contains("Beam 0°")
   expect screen_after(right + right).contains("Beam 30°")
@@ -82,4 +92,56 @@ test "a small terminal is asked to grow, and spends no scans" {
   expect game.press(" ").contains("at least 80 by 24")
   game.session.resize((80, 24))
   expect game.press("").contains("Power ■ ■ ■")
+}
+
+test "a number picks from the lineup, and only Enter names it" {
+  expect screen_after("").contains("[1] kettle") and screen_after("").contains("[2] anchor")
+  expect screen_after("12").contains("> [2] anchor") and screen_after(" 2").contains("150 points")
+  expect screen_after("\r") == screen_after("") and screen_after("3\r") == screen_after("")
+}
+
+test "until a scan is taken, the screen is the same whatever the answer is" {
+  var screens = Map<Text, List<List<tui.Run>>>(), answers = Set<(Text, Size)>()
+  for seed in 0..40 {
+    var game = start(u32(seed))
+    _ = game.press("{right}f1")
+    (lineup, screen) = ("{game.app.shift.round.lineup()}", game.render().runs())
+    expect screens.get_or_insert(lineup, screen) == screen
+    answers.add((lineup, game.peek().answer))
+  }
+
+  expect answers.size > screens.size  // Some lineup came up with both of its answers.
+}
+
+test "opening the crate shows what was scanned, beside the player's picture" {
+  var game = start(each(1, 2))
+  truth = game.peek()
+  screen = game.press(" {up} {right}{truth.answer + 1}\r")
+  expect screen.contains("Right! 125 points") and screen.contains("Score 125")
+  expect screen.contains("Inside: the {game.app.shift.round.lineup()[truth.answer].name()}")
+
+  frame = game.render()
+  shown: grid.Contents = crate_colors(frame, 46).map(color => {
+    if color == :numbered(truth_view.item_ink) { 8 } else { 0 }
+  })
+
+  expect shown == truth.contents
+  expect shows_picture(frame, picture.sharpened([scan.measure(shown, 0), scan.measure(shown, 6)]))
+}
+
+test "a miss shows where the named item differs, and which angles would have worked" {
+  var game = start()
+  truth = game.peek()
+  screen = game.press(" {2 - truth.answer}\r")
+  expect screen.contains("A miss") and screen.contains("Score 0")
+  expect screen.contains("{truth.plan[2] * 15}° would show it")
+
+  named = copy game.app.shift.round.lineup()[1 - truth.answer]
+  for cell, color in crate_colors(game.render(), 46) {
+    is_there = truth.contents[cell] == 8
+    expect (color == :numbered(truth_view.overlooked_ink)) == (is_there and not named.fills(cell))
+    expect (color == :numbered(truth_view.imagined_ink)) == (named.fills(cell) and not is_there)
+  }
+
+  expect game.press(" {truth.answer + 1}\r") == screen
 }
