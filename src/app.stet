@@ -4,8 +4,11 @@ import ./picture { Picture }
 import ./round { ScanOutcome }
 import ./shift { Shift }
 
+pub type Page = crate | help | report
+
 pub type App {
   pub readonly shift: Shift,
+  pub readonly page: Page = :crate,
   pub readonly position: Position = 0,
   pub readonly is_aiming: Bool = true,
   pub readonly is_filter_on: Bool = true,
@@ -42,6 +45,21 @@ pub fn App.open_crate(edit self) {
   choice = @choice else return
   @shift.name(choice)
 }
+
+// Moves on from an open crate to the next one, or after the last to the report.
+pub fn App.move_on(edit self) {
+  require @is_open()
+
+  if @shift.deal_next() {
+    self = App { shift: @shift, is_filter_on: @is_filter_on }
+  } else {
+    @page = :report
+  }
+}
+
+pub fn App.show_help(edit self) { @page = :help }
+
+pub fn App.close_help(edit self) { @page = :crate }
 
 pub fn App.is_open(self) -> Bool { @shift.round.guess is not none }
 

@@ -26,17 +26,19 @@ pub fn draw(edit frame: Frame, layout: Layout, app: App) {
   if (round.truth(), round.guess) is (some(truth), some(guess)) {
     (answer, named) = (round.lineup()[truth.answer], round.lineup()[guess])
     truth_view.draw(edit frame, layout, truth, answer, named)
-    draw_footer(edit frame, layout, verdict(round, named), "f filter  q quit")
+    keys = if app.shift.level.next() is none { "n end the shift" } else { "n next crate" }
+    draw_footer(edit frame, layout, verdict(round, named), keys)
   } else {
     lineup_view.draw(edit frame, layout, round.lineup(), app.choice)
-    keys = "arrows swing  Space scan  1-{round.lineup().size} pick  Enter open  f filter  q quit"
+    keys = "arrows swing  Space scan  1-{round.lineup().size} pick  Enter open"
     draw_footer(edit frame, layout, advice(app), keys)
   }
 }
 
 fn draw_footer(edit frame: Frame, layout: Layout, message: Str, keys: Str) {
+  all_keys = "{keys}  f filter  ? help  q quit"
   paint.centered(edit frame, layout.screen, frame.rows - 2, message)
-  paint.centered(edit frame, layout.screen, frame.rows - 1, keys, paint.muted)
+  paint.centered(edit frame, layout.screen, frame.rows - 1, all_keys, paint.muted)
 }
 
 fn draw_header(edit frame: Frame, layout: Layout, app: App) {

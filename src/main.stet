@@ -7,6 +7,7 @@ import screen_io { ScreenIo }
 import terminal
 import extra/term_ui as ui
 import ./app { App }
+import ./shift
 import ./view
 
 // Scan a sealed crate from a few angles, and work out what's inside.
@@ -34,7 +35,7 @@ fn run_on_screen(edit app: App) -> ui.Ending {
 
 fn main() -> u8 {
   options = cli.read<Options>("crate") catch e { return cli.report(e) }
-  var app = App.new(options.seed else u32(Random.below(1_000_000)))
+  var app = App.new(options.seed else shift.fresh_seed())
   ending = run_on_screen(edit app) catch e {
     return io.report(1, "crate: can't use the terminal: {e}")
   }

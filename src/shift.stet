@@ -10,6 +10,7 @@ import ./sealed
 pub data Entry { level: Level, contents: Item, scans_used: Size, points: Int }
 
 pub type Shift {
+  pub readonly seed: u32,
   rng: Rng,
   pub readonly level: Level,
   pub readonly round: Round,
@@ -20,8 +21,11 @@ pub type Shift {
 pub fn Shift.new(seed: u32) -> Shift {
   var rng = random.new(seed)
   round = Round.new(sealed.deal(:first_day, edit rng))
-  Shift { rng, level: :first_day, round, log: [] }
+  Shift { seed, rng, level: :first_day, round, log: [] }
 }
+
+// Returns the seed of a shift that's about to start.
+pub fn fresh_seed() -> u32 { u32(Random.below(1_000_000)) }
 
 pub fn Shift.score(self) -> Int { @log.sum(entry => entry.points) }
 

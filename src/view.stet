@@ -4,7 +4,9 @@ import extra/tui { Frame }
 import ./app { App }
 import ./crate_view
 import ./layout
+import ./pages
 import ./paint
+import ./shift
 
 const quarter_turn = 6
 
@@ -17,8 +19,12 @@ pub fn show(edit app: App) {
   ui.with_size((columns, rows) => {
     // Keys are ignored while the game is hidden, so that no scan is spent unseen.
     layout = layout.of(columns, rows) else return ask_for_room(columns, rows)
-    if ui.is_pressed(:char('f')) { app.toggle_filter() }
-    if not app.is_open() { handle_sealed_crate(edit app) }
+    match app.page {
+      :crate => handle_crate(edit app)
+      :help => if ui.is_pressed(:char('?')) or ui.is_pressed(:escape) { app.close_help() }
+      :report => if ui.is_pressed(:enter) { app = App.new(shift.fresh_seed()) }
+    }
+
     ui.canvas((edit frame) => draw(edit frame, layout, app))
   })
 }
@@ -26,6 +32,15 @@ pub fn show(edit app: App) {
 fn ask_for_room(columns: Int, rows: Int) {
   needed = "{layout.min_columns} by {layout.min_rows}"
   ui.text("This terminal is {columns} by {rows}. Make it at least {needed}, or press q to quit.")
+}
+
+fn handle_crate(edit app: App) {
+  if ui.is_pressed(:char('?')) { app.show_help() }
+  if ui.is_pressed(:char('f')) { app.toggle_filter() }
+  if not app.is_open() { return handle_sealed_crate(edit app) }
+
+  // This isn't Enter, or holding that key a moment too long would skip the truth.
+  if ui.is_pressed(:char('n')) { app.move_on() }
 }
 
 fn handle_sealed_crate(edit app: App) {
@@ -46,5 +61,9 @@ fn handle_sealed_crate(edit app: App) {
 
 fn draw(edit frame: Frame, layout: layout.Layout, app: App) {
   paint.clear(edit frame)
-  crate_view.draw(edit frame, layout, app)
+  match app.page {
+    :crate => crate_view.draw(edit frame, layout, app)
+    :help => pages.draw_help(edit frame, layout)
+    :report => pages.draw_report(edit frame, layout, app.shift)
+  }
 }

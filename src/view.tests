@@ -145,3 +145,45 @@ test "a miss shows where the named item differs, and which angles would have wor
 
   expect game.press(" {truth.answer + 1}\r") == screen
 }
+
+test "the help hides the game until it's closed" {
+  expect screen_after("?").contains("Every crate can be solved")
+  expect screen_after("? 1\r?") == screen_after("")
+}
+
+test "n only leaves a crate that's open" {
+  expect screen_after("n") == screen_after("")
+  next = screen_after("{right} 1\rn")
+  expect next.contains("Crate 2 of 8") and next.contains("Beam 0°") and not next.contains("> [")
+}
+
+test "a whole shift ends with a report, and then another can start" {
+  var game = start(5)
+  for number in 1..=8 {
+    expect game.press("").contains("Crate {number} of 8")
+    answer = game.peek().answer
+    choice = if number == 8 { (answer + 1) % 4 } else { answer }
+    _ = game.press(" {up} {choice + 1}\rn")
+  }
+
+  // Seven right answers, which saved 1, 1, 2, 2, 2, 3 and 3 scans.
+  report = game.press("")
+  expect report.lines().any(line => line.words().list() == ["Total", "1050"])
+  expect report.contains("missed") and report.contains("chief inspector")
+  expect report.contains("--seed 5.")
+
+  again = game.press("\r")
+  expect again.contains("Crate 1 of 8") and again.contains("Score 0")
+}
+
+type Choices = List<u8> where it.size <= 60
+
+test "no keys, at any size, break the game" (choices: Choices, wider: u8, taller: u8) {
+  var game = start(size: (80 + wider % 50, 24 + taller % 20))
+  _ = game.render()
+  for choice in choices {
+    events = game.session.active_events().filter(event => event is not :key(:char('q'), _))
+    game.session.send_event(events[choice % events.size])
+    expect game.wait(100ms).text().contains("q quit")
+  }
+}
