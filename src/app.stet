@@ -1,10 +1,17 @@
 // The state of the interface, and what the player can do to it.
 import ./beam { Position }
+import ./grid
 import ./picture { Picture }
 import ./round { ScanOutcome }
+import ./scan
 import ./shift { Shift }
 
 pub type Page = crate | help | report
+
+// A new scan is wiped across the picture a few rays at a time. `before` is what it's replacing.
+data Sweep { before: Picture, direction: beam.Direction, rays_done: Int = 0 }
+
+const rays_per_step = 2
 
 pub type App {
   pub readonly shift: Shift,
@@ -16,6 +23,7 @@ pub type App {
   pub readonly choice: Size? = none,
   // What came of the last key, if that asked for a scan.
   pub readonly last_scan: ScanOutcome? = none,
+  sweep: Sweep? = none,
 }
 
 pub fn App.new(seed: u32) -> App { App { shift: Shift.new(seed) } }
@@ -29,8 +37,27 @@ pub fn App.swing(edit self, steps: i8) {
 pub fn App.stop_aiming(edit self) { @is_aiming = false }
 
 pub fn App.take_scan(edit self) {
-  @last_scan = @shift.take_scan(beam.direction(@position))
+  (before, direction) = (@picture(), beam.direction(@position))
+  @last_scan = @shift.take_scan(direction)
   @is_aiming = false
+  if @last_scan == :taken { @sweep = Sweep { before, direction } }
+}
+
+pub fn App.is_sweeping(self) -> Bool { @sweep is not none }
+
+pub fn App.advance_sweep(edit self) {
+  edit sweep = @sweep else return
+  sweep.rays_done += rays_per_step
+  if sweep.rays_done >= scan.ray_count { @sweep = none }
+}
+
+// Returns how many rays of this direction's scan have been drawn so far.
+pub fn App.rays_shown(self, direction: beam.Direction) -> Int {
+  if @sweep is some(sweep) and sweep.direction == direction {
+    sweep.rays_done
+  } else {
+    scan.ray_count
+  }
 }
 
 // A number that isn't in the lineup is ignored.
@@ -44,6 +71,7 @@ pub fn App.choose(edit self, choice: Size) {
 pub fn App.open_crate(edit self) {
   choice = @choice else return
   @shift.name(choice)
+  @sweep = none
 }
 
 // Moves on from an open crate to the next one, or after the last to the report.
@@ -63,8 +91,16 @@ pub fn App.close_help(edit self) { @page = :crate }
 
 pub fn App.is_open(self) -> Bool { @shift.round.guess is not none }
 
-pub fn App.toggle_filter(edit self) { @is_filter_on = not @is_filter_on }
+pub fn App.toggle_filter(edit self) {
+  @is_filter_on = not @is_filter_on
+  @sweep = none
+}
 
 pub fn App.picture(self) -> Picture {
-  if @is_filter_on { @shift.round.sharpened } else { @shift.round.smeared }
+  latest = if @is_filter_on { @shift.round.sharpened } else { @shift.round.smeared }
+  sweep = @sweep else return latest
+  List.filled_by(grid.cell_count, cell => {
+    is_swept = scan.shadow(sweep.direction, cell).first_ray < sweep.rays_done
+    if is_swept { latest[cell] } else { sweep.before[cell] }
+  })
 }

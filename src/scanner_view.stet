@@ -5,7 +5,6 @@ import ./grid { Cell }
 import ./layout { Layout, Zoom }
 import ./paint { Area, Ink }
 import ./picture { Picture }
-import ./scan { Scan }
 
 // From black through blue to white. Each is lighter than the one before.
 pub const shades: [Ink; 12] = [16, 233, 17, 18, 24, 25, 31, 38, 45, 87, 159, 231]
@@ -84,10 +83,11 @@ fn is_ray(position: Position, x: Int, y: Int, side: Int) -> Bool {
   [side / 8, side * 3 / 8].any(at => (distance - F64(at) - 0.5).abs() < offset.shadow_width / 2.0)
 }
 
-// Draws a scan as a bar for each ray. `peak` is the amount that fills the height.
-pub fn draw_profile(edit frame: Frame, layout: Layout, taken: Scan, peak: Int, ink: Ink) {
+// Draws a bar for each of these rays, from the left. `peak` is the amount that fills the height.
+pub fn draw_profile(edit frame: Frame, layout: Layout, amounts: [Int], peak: Int, ink: Ink) {
   paint.bars(edit frame, layout.profile, ink, x => {
-    (taken.profile[layout.zoom.cell(x)] * 8 * layout.profile.rows).ceil_div(peak)
+    amount = amounts.get(layout.zoom.cell(x)) else return 0
+    (amount * 8 * layout.profile.rows).ceil_div(peak)
   })
 }
 

@@ -12,6 +12,7 @@ const quarter_turn = 6
 
 // How long the rays stay over the picture after the beam stops.
 const aiming_time = 900ms
+const sweep_step = 20ms
 
 // This runs again after every key or timer, so the state only changes inside a handler.
 pub fn show(edit app: App) {
@@ -53,6 +54,8 @@ fn handle_sealed_crate(edit app: App) {
   for at, digit in ['1', '2', '3', '4'] {
     if ui.is_pressed(:char(digit)) { app.choose(at) }
   }
+
+  if app.is_sweeping() and ui.every("sweep", sweep_step) { app.advance_sweep() }
 
   // The timer is named after the position, so each swing starts it again.
   hides_picture = app.is_aiming and not app.shift.round.scans.is_empty()

@@ -28,7 +28,11 @@ fn Game.press(edit self, keys: Str) -> Text {
 }
 
 fn Game.wait(edit self, time: Duration) -> Frame {
-  @session.advance(time)
+  for _ in 0..time.ms() / 20 {
+    @session.advance(20ms)
+    _ = @render()
+  }
+
   @render()
 }
 
@@ -67,8 +71,22 @@ test "the arrows swing the beam all the way around" {
 
 test "Space takes a scan, which uses power and draws a profile" {
   expect screen_after("").contains("Power ■ ■ ■") and not screen_after("").contains("█")
-  screen = screen_after("{right} ")
+  var game = start()
+  _ = game.press("{right} ")
+  screen = game.wait(1s).text()
   expect screen.contains("Power ■ ■ ·") and screen.contains("profile 15°") and screen.contains("█")
+}
+
+test "a new scan is wiped across the picture" {
+  var game = start()
+  _ = game.press(" ")
+  latest = copy game.app.shift.round.sharpened
+  left_half: picture.Picture =
+    List.filled_by(784, cell => if cell % 28 < 14 { latest[cell] } else { 0 })
+  expect left_half != latest
+  expect shows_picture(game.wait(200ms), left_half)
+  expect shows_picture(game.wait(200ms), latest)
+  expect game.session.next_timeout() is none  // Nothing runs while the player thinks.
 }
 
 test "a scan from the opposite side is refused, and so is one too many" {
@@ -184,6 +202,7 @@ test "no keys, at any size, break the game" (choices: Choices, wider: u8, taller
   for choice in choices {
     events = game.session.active_events().filter(event => event is not :key(:char('q'), _))
     game.session.send_event(events[choice % events.size])
-    expect game.wait(100ms).text().contains("q quit")
+    game.session.advance(100ms)
+    expect game.render().text().contains("q quit")
   }
 }
