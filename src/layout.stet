@@ -22,6 +22,7 @@ pub fn Zoom.cell(self, pixel: Int) -> Int { (2 * pixel).floor_div(@half_pixels) 
 const scanner_height = grid.side + 6
 
 pub data Layout {
+  has_colors: Bool,  // Whether the terminal has at least 256.
   zoom: Zoom,
   screen: Area,
   scanner: Area,
@@ -30,7 +31,7 @@ pub data Layout {
 }
 
 // Returns none if the screen is too small to show every cell of the picture.
-pub fn of(columns: Int, rows: Int) -> Layout? {
+pub fn of(columns: Int, rows: Int, has_colors: Bool = true) -> Layout? {
   if columns < min_columns or rows < min_rows { return none }
 
   // There's a header above the body, and a message and the keys below it.
@@ -46,6 +47,7 @@ pub fn of(columns: Int, rows: Int) -> Layout? {
   gap = min((columns - 2 * width) / 3, width / 4)
   (left, top) = ((columns - 2 * width - gap) / 2, 1 + (body_rows - height) / 2)
   Layout {
+    has_colors,
     zoom,
     screen: Area { left: 0, top: 0, columns, rows },
     scanner: Area { left, top, columns: width, rows: scanner_rows },

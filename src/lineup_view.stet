@@ -4,7 +4,7 @@ import ./items { Item }
 import ./layout { Layout }
 import ./paint { Area, Ink }
 
-const silhouette: Ink = 250
+const silhouette = Ink(250, 4)
 
 pub fn draw(edit frame: Frame, layout: Layout, lineup: [Item], choice: Size?) {
   (zoom, room) = (layout.zoom, layout.beside)
@@ -28,7 +28,7 @@ pub fn draw(edit frame: Frame, layout: Layout, lineup: [Item], choice: Size?) {
 
     is_chosen = choice == at
     ink = if is_chosen { paint.accent } else { silhouette }
-    paint.pixels(edit frame, area, (x, y) => {
+    paint.pixels(edit frame, area, layout.has_colors, (x, y) => {
       if item.covers(zoom.cell(x), zoom.cell(y)) { ink } else { paint.backdrop }
     })
 

@@ -36,3 +36,11 @@ test "it says so if there's no terminal" {
   Terminal.attached = false
   expect main() == 1 and Log.lines.any(line => line.contains("can't use the terminal"))
 }
+
+test "the game is shaded with characters unless the terminal has 256 colors" {
+  run_as_written()
+  term = each("xterm", "xterm-256color")
+  Env.vars["TERM"] = term
+  Stdin.after(1s, "q")
+  expect main() == 0 and Stdout.out.contains("░") == (term == "xterm")
+}

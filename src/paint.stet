@@ -1,21 +1,25 @@
 // Draws text and pixels on a frame. A terminal's cell holds two pixels, one above the other.
 import extra/tui { Frame, Style }
 
-// One of the terminal's 256 numbered colors, which look the same whatever its theme is.
-pub type Ink = u8
+// `color` is one of the terminal's 256 numbered colors, which look the same whatever its theme is.
+// A terminal that lacks them shows `tone`, as one of five shading characters.
+pub data Ink { color: u8, tone: Tone }
 
-pub const backdrop: Ink = 233
-pub const normal: Ink = 252
-pub const muted: Ink = 245
-pub const accent: Ink = 220
-pub const alarm: Ink = 203
+pub type Tone = Int where 0 <= it <= 4
+
+pub fn Ink.new(color: u8, tone: Tone) -> Ink { Ink { color, tone } }
+
+pub const backdrop = Ink(233, 0)
+pub const normal = Ink(252, 4)
+pub const muted = Ink(245, 2)
+pub const accent = Ink(220, 4)
 
 pub data Area { left: Int, top: Int, columns: Int, rows: Int }
 
 pub fn Area.bottom(self) -> Int { @top + @rows }
 
 fn style(ink: Ink, background: Ink = backdrop) -> Style {
-  Style { color: :numbered(ink), background: :numbered(background) }
+  Style { color: :numbered(ink.color), background: :numbered(background.color) }
 }
 
 pub fn clear(edit frame: Frame) {
@@ -33,14 +37,26 @@ pub fn centered(edit frame: Frame, area: Area, row: Int, words: Str, ink: Ink = 
 }
 
 // Fills the area with pixels, which are numbered from its top left.
-pub fn pixels(edit frame: Frame, area: Area, ink_at: fn(Int, Int) -> Ink) {
+pub fn pixels(edit frame: Frame, area: Area, has_colors: Bool, ink_at: fn(Int, Int) -> Ink) {
   for row in 0..area.rows {
     for x in 0..area.columns {
       (upper, lower) = (ink_at(x, 2 * row), ink_at(x, 2 * row + 1))
-      glyph = if upper == lower { " " } else { "▀" }
-      frame.put(area.left + x, area.top + row, glyph, style(upper, lower))
+      if has_colors {
+        glyph = if upper == lower { " " } else { "▀" }
+        frame.put(area.left + x, area.top + row, glyph, style(upper, lower))
+      } else {
+        text(edit frame, area.left + x, area.top + row, shading(upper.tone, lower.tone))
+      }
     }
   }
+}
+
+// Returns one character for two pixels. It keeps a sharp edge between them, and averages a soft
+// one.
+fn shading(upper: Tone, lower: Tone) -> Str {
+  if upper - lower >= 3 { return "▀" }
+  if lower - upper >= 3 { return "▄" }
+  [" ", "░", "▒", "▓", "█"][(upper + lower).ceil_div(2)]
 }
 
 // Draws a bar in each of the area's columns, given its height in eighths of a row.
@@ -55,6 +71,15 @@ pub fn bars(edit frame: Frame, area: Area, ink: Ink, height_at: fn(Int) -> Int) 
 }
 
 const eighths = [" ", "▁", "▂", "▃", "▄", "▅", "▆", "▇", "█"]
+
+test shading {
+  0, 0 => " "
+  0, 1 => "░"
+  1, 3 => "▒"
+  4, 0 => "▀"
+  1, 4 => "▄"
+  4, 4 => "█"
+}
 
 test "bars stand on the bottom row" {
   var frame = Frame.new((3, 2))

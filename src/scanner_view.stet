@@ -2,17 +2,30 @@
 import extra/tui { Frame }
 import ./beam { Direction, Position }
 import ./grid { Cell }
-import ./layout { Layout, Zoom }
+import ./layout { Layout }
 import ./paint { Area, Ink }
 import ./picture { Picture }
 
 // From black through blue to white. Each is lighter than the one before.
-pub const shades: [Ink; 12] = [16, 233, 17, 18, 24, 25, 31, 38, 45, 87, 159, 231]
+pub const shades: [Ink; 12] = [
+  Ink(16, 0),
+  Ink(233, 0),
+  Ink(17, 1),
+  Ink(18, 1),
+  Ink(24, 1),
+  Ink(25, 2),
+  Ink(31, 2),
+  Ink(38, 3),
+  Ink(45, 3),
+  Ink(87, 4),
+  Ink(159, 4),
+  Ink(231, 4),
+]
 
-const wall: Ink = 94
-const scanned_mark: Ink = 215
-const lamp: Ink = 226
-const ray: Ink = 100
+const wall = Ink(94, 1)
+const scanned_mark = Ink(215, 3)
+const lamp = Ink(226, 4)
+const ray = Ink(100, 2)
 
 // How many cells the lamp reaches out from the crate, counting its wall.
 const lamp_depth = 3
@@ -30,12 +43,13 @@ pub data Scanner {
 pub fn draw_crate(
   edit frame: Frame,
   area: Area,
-  zoom: Zoom,
+  layout: Layout,
   inside: fn(Cell, Int, Int) -> Ink,
   outside: fn(Bool, Int, Int) -> Ink?,
 ) {
+  zoom = layout.zoom
   (side, thickness) = (zoom.pixels(grid.side), zoom.half_pixels / 2)
-  paint.pixels(edit frame, area, (column, row) => {
+  paint.pixels(edit frame, area, layout.has_colors, (column, row) => {
     (x, y) = (column - (area.columns - side) / 2, row - (2 * area.rows - side) / 2)
     if grid.cell_at(zoom.cell(x), zoom.cell(y)) is some(cell) { return inside(cell, x, y) }
 
@@ -49,7 +63,7 @@ pub fn draw(edit frame: Frame, layout: Layout, scanner: Scanner) {
   draw_crate(
     edit frame,
     layout.scanner,
-    layout.zoom,
+    layout,
     (cell, x, y) => {
       if scanner.is_aiming and scanner.beam is some(position) and is_ray(position, x, y, side) {
         return ray

@@ -8,12 +8,20 @@ import ./paint { Area, Ink }
 import ./scanner_view
 import ./sealed { Truth }
 
-pub const item_ink: Ink = 231
-pub const overlooked_ink: Ink = 83
-pub const imagined_ink: Ink = 160
+// The real item is light and everything else is dark, so that its shape stands out even in a miss.
+pub const item_ink = Ink(231, 4)
+pub const overlooked_ink = Ink(120, 3)
+pub const imagined_ink = Ink(88, 1)
 
-// For each density, from air through straw to scrap metal.
-pub const packing_inks: [Ink; 9] = [16, 235, 58, 100, 101, 137, 138, 144, 180]
+table packing_ink(density: grid.Density) -> Ink {
+  0     => Ink(16, 0)
+  1     => Ink(234, 0)
+  2     => Ink(236, 0)
+  3     => Ink(58, 0)
+  4..=5 => Ink(101, 1)
+  6..=7 => Ink(137, 1)
+  8     => Ink(179, 1)
+}
 
 // After a miss, the colors show where the named item and the real one differ.
 fn ink_at(cell: Cell, contents: Contents, answer: Item, named: Item) -> Ink {
@@ -21,7 +29,7 @@ fn ink_at(cell: Cell, contents: Contents, answer: Item, named: Item) -> Ink {
     (true, true) => item_ink
     (true, false) => overlooked_ink
     (false, true) => imagined_ink
-    (false, false) => packing_inks[contents[cell]]
+    (false, false) => packing_ink(contents[cell])
   }
 }
 
@@ -30,7 +38,7 @@ pub fn draw(edit frame: Frame, layout: Layout, truth: Truth, answer: Item, named
   scanner_view.draw_crate(
     edit frame,
     area,
-    layout.zoom,
+    layout,
     (cell, _, _) => ink_at(cell, truth.contents, answer, named),
     (_, _, _) => none,
   )
@@ -40,7 +48,18 @@ pub fn draw(edit frame: Frame, layout: Layout, truth: Truth, answer: Item, named
   if named == answer { return }
 
   angles = truth.plan.map(direction => "{beam.degrees(direction)}°").join(" ")
-  paint.centered(edit frame, area, top + 1, "green: there, but not in your pick", overlooked_ink)
-  paint.centered(edit frame, area, top + 2, "red: in your pick, but not there", paint.alarm)
+  draw_legend(edit frame, layout, top + 1, overlooked_ink, "there, but not in your pick")
+  draw_legend(edit frame, layout, top + 2, imagined_ink, "in your pick, but not there")
   paint.centered(edit frame, area, top + 3, "{angles} would show it", paint.muted)
+}
+
+fn draw_legend(edit frame: Frame, layout: Layout, row: Int, ink: Ink, meaning: Str) {
+  left = layout.beside.left + (layout.beside.columns - meaning.size - 3) / 2
+  paint.pixels(
+    edit frame,
+    Area { left, top: row, columns: 2, rows: 1 },
+    layout.has_colors,
+    (_, _) => ink,
+  )
+  paint.text(edit frame, left + 3, row, meaning)
 }

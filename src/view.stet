@@ -15,11 +15,11 @@ const aiming_time = 900ms
 const sweep_step = 20ms
 
 // This runs again after every key or timer, so the state only changes inside a handler.
-pub fn show(edit app: App) {
+pub fn show(edit app: App, has_colors: Bool) {
   if ui.is_pressed(:char('q')) { ui.quit() }
   ui.with_size((columns, rows) => {
     // Keys are ignored while the game is hidden, so that no scan is spent unseen.
-    layout = layout.of(columns, rows) else return ask_for_room(columns, rows)
+    layout = layout.of(columns, rows, has_colors) else return ask_for_room(columns, rows)
     match app.page {
       :crate => handle_crate(edit app)
       :help => if ui.is_pressed(:char('?')) or ui.is_pressed(:escape) { app.close_help() }

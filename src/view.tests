@@ -11,14 +11,14 @@ const up = "\x1b[A"
 const down = "\x1b[B"
 
 // A game that runs with no terminal.
-type Game { app: App, session: ui.Session }
+type Game { app: App, session: ui.Session, has_colors: Bool = true }
 
 fn start(seed: u32 = 1, size: (Int, Int) = (80, 24)) -> Game {
   Game { app: App.new(seed), session: ui.Session.new(size) }
 }
 
 fn Game.render(edit self) -> Frame {
-  @session.render((edit provider) => with ui.View = edit provider { show(edit @app) })
+  @session.render((edit provider) => with ui.View = edit provider { show(edit @app, @has_colors) })
 }
 
 // Types these keys, and returns the text on the screen.
@@ -51,7 +51,8 @@ fn crate_colors(frame: Frame, first_column: Int) -> List<tui.Color> {
 }
 
 fn shows_picture(frame: Frame, expected: picture.Picture) -> Bool {
-  crate_colors(frame, 6) == expected.map(shade => tui.Color.numbered(scanner_view.shades[shade]))
+  crate_colors(frame, 6)
+    == expected.map(shade => tui.Color.numbered(scanner_view.shades[shade].color))
 }
 
 // Opens a copy of the crate.
@@ -105,6 +106,15 @@ test "the screen shows exactly the picture of the scans, with or without the fil
   expect shows_picture(game.render(), picture.smeared(scans))
 }
 
+test "without colors, the picture is drawn with shading characters" {
+  var game = start()
+  game.has_colors = false
+  _ = game.press(" {up} ")
+  rows = game.wait(1s).text().lines().map(line => line.char_list())
+  inside = Set.of(rows[3..16].flat_map(row => copy row[6..34]))
+  expect inside.has_all(Set.of(" ░▒▓█".char_list()))
+}
+
 test "a small terminal is asked to grow, and spends no scans" {
   var game = start(size: (79, 24))
   expect game.press(" ").contains("at least 80 by 24")
@@ -140,7 +150,7 @@ test "opening the crate shows what was scanned, beside the player's picture" {
 
   frame = game.render()
   shown: grid.Contents = crate_colors(frame, 46).map(color => {
-    if color == :numbered(truth_view.item_ink) { 8 } else { 0 }
+    if color == :numbered(truth_view.item_ink.color) { 8 } else { 0 }
   })
 
   expect shown == truth.contents
@@ -157,8 +167,10 @@ test "a miss shows where the named item differs, and which angles would have wor
   named = copy game.app.shift.round.lineup()[1 - truth.answer]
   for cell, color in crate_colors(game.render(), 46) {
     is_there = truth.contents[cell] == 8
-    expect (color == :numbered(truth_view.overlooked_ink)) == (is_there and not named.fills(cell))
-    expect (color == :numbered(truth_view.imagined_ink)) == (named.fills(cell) and not is_there)
+    expect (color == :numbered(truth_view.overlooked_ink.color))
+      == (is_there and not named.fills(cell))
+    expect (color == :numbered(truth_view.imagined_ink.color))
+      == (named.fills(cell) and not is_there)
   }
 
   expect game.press(" {truth.answer + 1}\r") == screen
