@@ -9,8 +9,10 @@ import ./scan
 // Shades that are this far apart, out of twelve, are easy to tell apart.
 const visible_gap = 4
 
-// From this shade up, a cell looks solid.
-const solid_shade = 6
+// A cell looks solid from one of these shades up, and empty from the other down. In between, it
+// could be either.
+const solid_shade = 7
+const empty_shade = 4
 
 // What the player would see if this item were in the crate.
 pub data Sighting { item: Item, picture: Picture }
@@ -50,18 +52,20 @@ fn has_patch_of_clues(answer: Sighting, decoy: Sighting) -> Bool {
 }
 
 // The player never sees the decoy's picture. So where the silhouettes disagree, the answer's own
-// picture has to side with the answer in at least four cells out of five.
+// picture has to side with the answer in at least three cells out of four.
 fn points_to_answer(answer: Sighting, decoy: Item) -> Bool {
   var disputed = 0, won = 0
   for cell in 0..grid.cell_count {
     is_solid = answer.item.fills(cell)
     if is_solid != decoy.fills(cell) {
       disputed += 1
-      if (answer.picture[cell] >= solid_shade) == is_solid { won += 1 }
+      shade = answer.picture[cell]
+      looks_right = if is_solid { shade >= solid_shade } else { shade <= empty_shade }
+      if looks_right { won += 1 }
     }
   }
 
-  5 * won >= 4 * disputed
+  4 * won >= 3 * disputed
 }
 
 pub fn visibly_separates(answer: Sighting, decoy: Sighting) -> Bool {

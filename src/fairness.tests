@@ -38,8 +38,8 @@ test "a faint difference isn't enough" {
 }
 
 test "a picture that differs from the decoy's still has to look like the answer" {
-  expect not visibly_separates(drawn(kettle, 5, 0), drawn(anchor, 5, 0))
-  expect not visibly_separates(drawn(kettle, 11, 6), drawn(anchor, 11, 6))
+  expect not visibly_separates(drawn(kettle, 6, 0), drawn(anchor, 6, 0))
+  expect not visibly_separates(drawn(kettle, 11, 5), drawn(anchor, 11, 5))
 }
 
 test "scattered clues aren't enough" {

@@ -4,20 +4,20 @@ import random { Rng }
 import ./grid { Contents, Density }
 import ./items { Item, Kind, Model }
 
-pub type Allowance = Int where 1 <= it <= 5
+pub type Allowance = Int where 1 <= it <= 6
 
 // A lineup has `models` near twins of each of its `kinds`. The packing is straw of about that
 // density, with lumps of scrap in it.
 pub table Level | title: Str | kinds: Size | models: Size | straw: Density | lumps: Size
     | allowance: Allowance {
   first_day     | "First day"       | 2 | 1 | 0 | 0  | 3
-  odds_and_ends | "Odds and ends"   | 4 | 1 | 0 | 2  | 3
-  padded        | "Packed in straw" | 4 | 1 | 2 | 5  | 4
-  twins         | "Twins"           | 2 | 2 | 0 | 3  | 4
-  loose_bolts   | "Loose bolts"     | 2 | 2 | 1 | 9  | 4
+  odds_and_ends | "Odds and ends"   | 4 | 1 | 0 | 2  | 4
+  padded        | "Packed in straw" | 4 | 1 | 1 | 5  | 5
+  twins         | "Twins"           | 2 | 2 | 0 | 3  | 5
+  loose_bolts   | "Loose bolts"     | 2 | 2 | 1 | 9  | 5
   family        | "Family likeness" | 1 | 4 | 1 | 8  | 5
-  scrap         | "Scrap metal"     | 1 | 4 | 2 | 16 | 5
-  last_call     | "Last call"       | 1 | 4 | 3 | 26 | 5
+  scrap         | "Scrap metal"     | 1 | 4 | 2 | 14 | 6
+  last_call     | "Last call"       | 1 | 4 | 2 | 30 | 6
 }
 
 pub fn Level.next(self) -> Level? { Level.all.get(Int(self) + 1) }

@@ -9,7 +9,10 @@ test "the last crate has four near twins among dense packing" (seed: u8) {
   var rng = random.new(seed)
   lineup = Level.last_call.draw_lineup(edit rng)
   expect lineup.size == 4 and lineup.all(item => item.kind == lineup[0].kind)
-  expect Level.last_call.draw_packing(lineup, edit rng).sum() > 784 * 5 / 2
+
+  packing = Level.last_call.draw_packing(lineup, edit rng)
+  expect packing.all(density => density > 0)
+  expect lineup.all(item => packing.sum() > item.packed_in(List.filled(784, 0)).sum())
 }
 
 test "a lineup has two to four different items, and no lump is where one could be" (seed: u8) {

@@ -51,11 +51,11 @@ fn report_row(crate: Str, contents: Str, scans: Str, points: Str) -> Text {
 
 // Naming all eight crates with no scan to spare scores 800.
 table rank(score: Int) -> Str {
-  1100..    => "X-ray eyes"
-  950..1100 => "chief inspector"
-  800..950  => "inspector"
-  400..800  => "trainee"
-  else      => "crate shaker"
+  1200..     => "X-ray eyes"
+  1000..1200 => "chief inspector"
+  800..1000  => "inspector"
+  400..800   => "trainee"
+  else       => "crate shaker"
 }
 
 fn draw_page(edit frame: Frame, layout: Layout, title: Str, lines: [Text], keys: Str) {
@@ -70,6 +70,6 @@ test rank {
   0    => "crate shaker"
   775  => "trainee"
   800  => "inspector"
-  950  => "chief inspector"
-  1100 => "X-ray eyes"
+  1000 => "chief inspector"
+  1200 => "X-ray eyes"
 }

@@ -3,9 +3,13 @@ test "a shift has eight crates, and each is scored once" {
   for number in 1..=8 {
     expect not shift.deal_next()
     _ = shift.take_scan(0)
-    shift.name(0)
-    shift.name(1)
-    if shift.round.truth()?.answer == 0 { expected += 100 + 25 * (shift.level.allowance - 1) }
+    var peeked = copy shift.round
+    peeked.name(0)
+    answer = peeked.truth()?.answer else panic("it was opened")
+    is_right = number % 2 == 1
+    shift.name(if is_right { answer } else { (answer + 1) % peeked.lineup().size })
+    shift.name(answer)
+    if is_right { expected += 100 + 25 * (shift.level.allowance - 1) }
     expect shift.log.size == number and shift.score() == expected
     expect shift.deal_next() == (number < 8)
   }

@@ -196,9 +196,9 @@ test "a whole shift ends with a report, and then another can start" {
     _ = game.press(" {up} {choice + 1}\rn")
   }
 
-  // Seven right answers, which saved 1, 1, 2, 2, 2, 3 and 3 scans.
+  // Seven right answers, which saved 1, 2, 3, 3, 3, 3 and 4 scans.
   report = game.press("")
-  expect report.lines().any(line => line.words().list() == ["Total", "1050"])
+  expect report.lines().any(line => line.words().list() == ["Total", "1175"])
   expect report.contains("missed") and report.contains("chief inspector")
   expect report.contains("--seed 5.")
 
