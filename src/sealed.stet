@@ -5,6 +5,7 @@ import ./fairness
 import ./grid { Contents }
 import ./items { Item }
 import ./levels { Allowance, Level }
+import ./picture
 import ./scan { Scan }
 
 pub type Crate {
@@ -90,3 +91,16 @@ pub fn Crate.open(self) -> Truth {
 }
 
 fn Crate.contents(self) -> Contents { @lineup[@answer].packed_in(@packing) }
+
+// The check judged the very picture that a player gets by scanning this crate at those angles.
+pub proof fn checked_angles_show_the_answer(crate: Crate, decoy: Size) {
+  require decoy < crate.lineup.size and decoy != crate.answer
+
+  claim fairness.visibly_separates(
+    fairness.Sighting {
+      item: crate.lineup[crate.answer],
+      picture: picture.sharpened(crate.plan.map(direction => crate.scan(direction))),
+    },
+    fairness.sighting(crate.lineup[decoy], crate.packing, crate.plan),
+  )
+}
