@@ -10,11 +10,12 @@ pub fn draw(edit frame: Frame, layout: Layout, lineup: [Item], choice: Size?) {
   (zoom, room) = (layout.zoom, layout.beside)
   (width, height) = (zoom.pixels(items.side), zoom.rows(items.side))
   for at, item in lineup {
-    // A slot has a silhouette in its middle, and a label below that.
+    // A slot has a silhouette in its middle, and a label below that. A spare row goes between the
+    // slots, so that a label isn't taken for the next silhouette's.
     slot_rows = room.rows / lineup.size.ceil_div(2)
     slot = Area {
       left: room.left + at % 2 * (room.columns / 2),
-      top: room.top + at / 2 * slot_rows,
+      top: if at < 2 { room.top } else { room.bottom() - slot_rows },
       columns: room.columns / 2,
       rows: slot_rows,
     }

@@ -50,7 +50,7 @@ pub fn draw(edit frame: Frame, layout: Layout, truth: Truth, answer: Item, named
   angles = truth.plan.map(direction => "{beam.degrees(direction)}°").join(" ")
   draw_legend(edit frame, layout, top + 1, overlooked_ink, "there, but not in your pick")
   draw_legend(edit frame, layout, top + 2, imagined_ink, "in your pick, but not there")
-  paint.centered(edit frame, area, top + 3, "{angles} would show it", paint.muted)
+  paint.centered(edit frame, area, top + 3, "Solvable at {angles}", paint.muted)
 }
 
 fn draw_legend(edit frame: Frame, layout: Layout, row: Int, ink: Ink, meaning: Str) {

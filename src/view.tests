@@ -162,7 +162,9 @@ test "a miss shows where the named item differs, and which angles would have wor
   truth = game.peek()
   screen = game.press(" {2 - truth.answer}\r")
   expect screen.contains("A miss") and screen.contains("Score 0")
-  expect screen.contains("{truth.plan[2] * 15}° would show it")
+  expect screen.contains(
+    "Solvable at {truth.plan[0] * 15}° {truth.plan[1] * 15}° {truth.plan[2] * 15}°"
+  )
 
   named = copy game.app.shift.round.lineup()[1 - truth.answer]
   for cell, color in crate_colors(game.render(), 46) {
