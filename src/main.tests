@@ -44,3 +44,18 @@ test "the game is shaded with characters unless the terminal has 256 colors" {
   Stdin.after(1s, "q")
   expect main() == 0 and Stdout.out.contains("░") == (term == "xterm")
 }
+
+test "a seed that's out of range is refused" {
+  Env.arguments = ["--seed", each("-1", "4294967296", "kettle")]
+  Stdin.after(1s, "q")
+  expect main() == 2
+}
+
+test "the largest seed is played, and named in the report" {
+  run_as_written()
+  Env.arguments = ["--seed", "4294967295"]
+  Env.trusts_arguments = true  // The test above damages the arguments, without playing a shift.
+  Stdin.after(1s, "1\rn".repeat(8))
+  Stdin.after(2s, "q")
+  expect main() == 0 and Stdout.out.contains("4294967295")
+}

@@ -1,11 +1,12 @@
-// Types into the built program, PROGRAM, on a terminal of its own, and checks what it draws.
-//
-// Keep this to starting, a key or two and quitting. Test whole screens with a ui.Session.
+// Plays a whole shift in the built program, PROGRAM, on a large terminal.
 import exec
 import net
 import settings
 import tasks
 import extra/tui
+
+const columns = 400
+const rows = 110
 
 // Plays the program's output on `screen`, which is a terminal emulator, until that shows `text`.
 fn wait_for(terminal: net.Conn, edit screen: tui.Pane, text: Str) {
@@ -20,18 +21,24 @@ fn main() {
   options = exec.Start {
     input: :terminal,
     output: :terminal,
-    rows: 24,
-    columns: 80,
+    rows,
+    columns,
     input_permit: exec.any_input(),
   }
 
-  // To pass arguments, write "{program} ARG" in place of `program`.
   :started(child) = exec.start(program, options) else panic("it didn't start")
   terminal = Exec.stream(child, :input) else panic("it has no terminal")
-  var screen = tui.Pane.new(80, 24, 0)
-  wait_for(terminal, edit screen, "Beam 0°")
-  terminal.add("\x1b[C".bytes)
-  wait_for(terminal, edit screen, "Beam 15°")
+  var screen = tui.Pane.new(columns, rows, 0)
+  for number in 1..=8 {
+    wait_for(terminal, edit screen, "Crate {number} of 8")
+    terminal.add(" \x1b[A ".bytes)
+    wait_for(terminal, edit screen, "profile 90°")
+    terminal.add("1\r".bytes)
+    wait_for(terminal, edit screen, "Inside: the")
+    terminal.add("n".bytes)
+  }
+
+  wait_for(terminal, edit screen, "End of the shift")
   terminal.add("q".bytes)
 
   // Read to the end, since it can't end while the terminal's buffer is full.
