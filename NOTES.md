@@ -1,7 +1,7 @@
 # Notes
 
 ## Open questions about the spec
-- **What does "visibly separates" mean?** The spec doesn't say. We take it to mean two things at once: the picture would look plainly different with the decoy in the crate, and the picture that the player does get looks more like the answer than the decoy.
+- **What does "visibly separates" mean?** The spec doesn't say. We take it to mean two things at once: the picture would look plainly different with the decoy in the crate, and the picture that the player does get looks more like the answer than the decoy. The figures are below, and were set by eye.
 - **How long is a game?** The spec speaks only of early and later crates. We play a shift of eight, and save nothing.
 
 ## Rules that must always hold
@@ -11,3 +11,17 @@
 4. I get exactly the scans that I was promised, and never pay twice for the same rays.
 5. Naming the right thing scores, and scores more for each scan that I saved. A miss scores nothing, and a crate scores only once.
 6. Opening the crate shows what was really scanned, beside the picture that I made.
+
+## Other rules
+- The check judges the sharpened picture, which has twelve shades, in the cells where two silhouettes disagree. Some patch of two by two of them has to differ by four shades between the two items' pictures. In the answer's picture, three quarters of them have to look right: shade 7 or more where it's solid, and 4 or less where it isn't.
+- One choice of angles has to work for every item in the lineup, and the answer is picked afterwards, so neither the lineup nor the packing hints at it.
+- The item is always upright, in the middle of the crate and at the scale of its silhouette. Lumps of scrap never touch a place where any item of the lineup could be.
+- The allowance goes from three scans for the first crate to six for the last.
+- Opposite sides of the crate give the same rays. A scan that repeats them is refused, and costs nothing.
+- A player may guess without scanning, but on average that scores less than a right answer that uses every scan.
+- A miss doesn't end the shift. The opened crate marks where the pick differs from the truth, and lists the angles that were checked.
+- The profile shown is the one under the beam, or else the latest, dimmed. A crate's profiles share one scale.
+- The raw smear is scaled so that its densest cell is white. The sharpened picture has a fixed scale, on which a solid is white.
+- A terminal with fewer than 256 colors, or with NO_COLOR set, gets five shading characters. That picture is coarser than the one that the check judged.
+- Below 80 by 24 the game asks for more room, and ignores every key but those that quit.
+- A seed deals the same crates however they're played. A new shift from the report gets a fresh seed.
