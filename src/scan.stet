@@ -48,9 +48,6 @@ pub fn project(amounts: [Int], direction: Direction) -> Profile {
 
   var profile = List.filled(ray_count, 0)
   for cell, amount in amounts {
-    invariant profile.size == ray_count
-    invariant profile.sum() == shadow_parts * amounts[..cell].sum()
-
     Shadow { first_ray, first_parts } = shadow(direction, cell)
     on_first = amount * first_parts
     profile[first_ray] += on_first

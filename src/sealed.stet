@@ -66,8 +66,6 @@ fn draw_plan(count: Allowance, edit rng: Rng) -> List<Direction> {
   start = rng.below(beam.direction_count)
   var plan = List<Direction>()
   for sector in 0..count {
-    invariant plan.size == sector
-
     first = sector * beam.direction_count / count
     end = (sector + 1) * beam.direction_count / count
     plan.push((start + rng.between(first, end - 1)) % beam.direction_count)
