@@ -24,7 +24,7 @@ It needs a terminal of at least 80 by 24, and looks best with 256 colors.
 - The power is never overdrawn or spent twice on one direction. A new direction is never refused while the crate is sealed and there's power.
 - Only the first guess counts, and a crate is scored once. The right name scores 100 and 25 for each unused scan, and a miss scores 0.
 
-The build also refuses code for the screen that opens a crate without going through the scored guess.
+A crate's answer is also a private field, and package.stet lets only src/round.stet scan or open the crate.
 
 ## What's checked at run time
 Before each deal, the game searches for angles within the allowance that visibly separate every item in the lineup from every other, and draws another crate if it finds none. It's proved that no crate skips this check, that the check judges the sharpened picture that a player would get from those angles, and that two pictures can't pass unless they differ by four shades somewhere that the silhouettes differ. The rest of what "visibly" means (see NOTES.md) is only tested, and so is that a deal finishes. Of 4,000 deals, the slowest took a quarter of a second.

@@ -4,6 +4,6 @@ stet 55 sha384:26ddffcae810c9e652173bd82c143449b901fbec22662ef3d37be99e9c436ea6b
 limits src/main.stet
   may run nothing
 
-  // The screen can't peek: the only way to the answer is to name an item, which is scored.
+  // Only the rules scan or open a crate, so that the screen can't reach the answer by mistake.
   only src/round may use src/sealed.Crate.open, src/sealed.Crate.scan
   only src/shift may use src/round.Round.name, src/sealed.deal

@@ -1,7 +1,6 @@
 // One crate, from its first scan to its opening.
 import ./beam { Direction }
 import ./items { Item }
-import ./levels { Allowance }
 import ./picture { Picture }
 import ./scan { Scan }
 import ./sealed { Crate, Truth }
@@ -45,8 +44,6 @@ pub fn Round.new(take crate: Crate) -> Round {
 }
 
 pub fn Round.lineup(self) -> [Item] { @crate.lineup }
-
-pub fn Round.allowance(self) -> Allowance { @crate.allowance }
 
 pub fn Round.scans_left(self) -> Int { @crate.allowance - @scans.size }
 

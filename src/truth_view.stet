@@ -16,8 +16,7 @@ pub const imagined_ink = Ink(88, 1)
 table packing_ink(density: grid.Density) -> Ink {
   0     => Ink(16, 0)
   1     => Ink(234, 0)
-  2     => Ink(236, 0)
-  3     => Ink(58, 0)
+  2..=3 => Ink(236, 0)
   4..=5 => Ink(101, 1)
   6..=7 => Ink(137, 1)
   8     => Ink(179, 1)
