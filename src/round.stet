@@ -31,7 +31,7 @@ pub type Round {
 pub type ScanOutcome = taken | repeated | out_of_power | already_open
 
 pub fn Round.new(take crate: Crate) -> Round {
-  claim result.scans.is_empty() and result.guess is none
+  claim result.crate == crate and result.scans.is_empty() and result.guess is none
 
   scans = List<Scan>()
   Round {
@@ -42,6 +42,9 @@ pub fn Round.new(take crate: Crate) -> Round {
     guess: none,
   }
 }
+
+// The crate, for other modules' claims. No code can call this.
+pub spec fn Round.dealt(self) -> Crate { @crate }
 
 pub fn Round.lineup(self) -> [Item] { @crate.lineup }
 

@@ -16,9 +16,19 @@ pub type Shift {
   pub readonly round: Round,
   pub readonly log: List<Entry>,
 }
+  // The power is what the level promises.
+  claim @round.dealt().allowance == @level.allowance
+
+  // The log has one entry for each crate that's been opened, in the order of the levels.
+  claim @log.size == Int(@level) + if @round.guess is none { 0 } else { 1 }
+  claim every at, entry in @log { Int(entry.level) == at }
 
 // The same seed deals the same crates, however they're played.
 pub fn Shift.new(seed: u32) -> Shift {
+  claim result.seed == seed and result.level is :first_day and result.log.is_empty()
+  claim result.round.guess is none and result.round.scans.is_empty() and result.score() == 0
+  claim last sealed.deal(level: :first_day) returned dealt and dealt == result.round.dealt()
+
   var rng = random.new(seed)
   round = Round.new(sealed.deal(:first_day, edit rng))
   Shift { seed, rng, level: :first_day, round, log: [] }
@@ -30,12 +40,42 @@ pub fn fresh_seed() -> u32 { u32(Random.below(1_000_000)) }
 pub fn Shift.score(self) -> Int { @log.sum(entry => entry.points) }
 
 pub fn Shift.take_scan(edit self, direction: Direction) -> ScanOutcome {
+  // A new direction is never refused while the crate is sealed and there's power.
+  claim (result is :taken)
+    == ((old @round).guess is none
+      and (old @round).scans.size < @level.allowance
+      and every taken in (old @round).scans { taken.direction != direction })
+
+  // The direction that's scanned is the one asked for, and a refusal is free.
+  claim if result is :taken {
+    @round.scans == (old @round).scans + [@round.dealt().scan(direction)]
+  } else {
+    @round.scans == (old @round).scans
+  }
+
+  claim @round.dealt() == (old @round).dealt() and @round.guess == (old @round).guess
+  claim identical(self, Shift { ..old self, round: @round }) and @score() == (old self).score()
+
   @round.take_scan(direction)
 }
 
 // Names an item of the lineup, which opens the crate and scores it.
 pub fn Shift.name(edit self, choice: Size) {
   require choice < @round.lineup().size
+
+  // The item that's named is the one asked for, and only the first guess counts.
+  claim @round.guess == ((old @round).guess else choice)
+  claim @round.dealt() == (old @round).dealt() and @round.scans == (old @round).scans
+  claim identical(self, Shift { ..old self, round: @round, log: @log })
+
+  // The score rises only for the right name, and the log says what was really there.
+  claim if (old @round).guess is none {
+    answer = @round.dealt().open().answer
+    saved = @level.allowance - @round.scans.size
+    @score() == (old self).score() + (if choice == answer { 100 + 25 * saved } else { 0 })
+      and @log[@log.size - 1].contents == @round.lineup()[answer]
+      and @log[@log.size - 1].scans_used == @round.scans.size
+  }
 
   // A crate is scored when it's opened, and never again.
   claim if (old @round).guess is none {
@@ -60,7 +100,19 @@ pub fn Shift.name(edit self, choice: Size) {
 
 // Deals the next crate. Returns false if this one is still sealed, or was the last.
 pub fn Shift.deal_next(edit self) -> Bool {
-  claim @log == old @log
+  claim result == ((old @round).guess is not none and (old @level) is not :last_call)
+  claim @log == old @log and @score() == (old self).score() and @seed == old @seed
+
+  // The next crate is of the next level, sealed, and has all its power.
+  claim if result {
+    Int(@level) == Int(old @level) + 1
+      and last sealed.deal(level: @level) returned dealt
+      and dealt == @round.dealt()
+      and @round.guess is none
+      and @round.scans_left() == @level.allowance
+  } else {
+    identical(self, old self)
+  }
 
   if @round.guess is none { return false }
   @level = @level.next() else return false

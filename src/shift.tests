@@ -19,9 +19,11 @@ test "a shift has eight crates, and each is scored once" {
 
 test "a seed deals the same crates however they're played" {
   var hasty = Shift.new(7), careful = Shift.new(7)
-  _ = careful.take_scan(4)
-  hasty.name(0)
-  careful.name(1)
-  expect hasty.deal_next() and careful.deal_next()
-  expect hasty.round == careful.round
+  for _ in 1..8 {
+    _ = careful.take_scan(4)
+    hasty.name(0)
+    careful.name(1)
+    expect hasty.deal_next() and careful.deal_next()
+    expect hasty.round == careful.round
+  }
 }
