@@ -25,6 +25,8 @@ pub type App {
   pub readonly last_scan: ScanOutcome? = none,
   sweep: Sweep? = none,
 }
+  // Enter never names something that isn't in the lineup.
+  claim if @choice is some(choice) { choice < @shift.round.lineup().size }
 
 pub fn App.new(seed: u32) -> App { App { shift: Shift.new(seed) } }
 
@@ -37,6 +39,17 @@ pub fn App.swing(edit self, steps: i8) {
 pub fn App.stop_aiming(edit self) { @is_aiming = false }
 
 pub fn App.take_scan(edit self) {
+  // The scan is along the beam, and is only refused for a repeat, no power or an open crate.
+  spec was = (old @shift).round
+  spec along = beam.direction(old @position)
+  claim if was.guess is none and was.scans_left() > 0 and not was.has_scanned(along) {
+    @shift.round.scans == was.scans + [was.dealt().scan(along)]
+  } else {
+    @shift.round.scans == was.scans
+  }
+
+  claim @shift.round.guess == was.guess and @position == old @position
+
   (before, direction) = (@picture(), beam.direction(@position))
   @last_scan = @shift.take_scan(direction)
   @is_aiming = false
@@ -62,6 +75,9 @@ pub fn App.rays_shown(self, direction: beam.Direction) -> Int {
 
 // A number that isn't in the lineup is ignored.
 pub fn App.choose(edit self, choice: Size) {
+  claim @choice == if choice < @shift.round.lineup().size { choice } else { old @choice }
+  claim identical(@shift, old @shift)
+
   if choice >= @shift.round.lineup().size { return }
 
   @choice = choice
@@ -69,6 +85,10 @@ pub fn App.choose(edit self, choice: Size) {
 }
 
 pub fn App.open_crate(edit self) {
+  // What's named is what was picked. With no pick, the crate stays sealed.
+  claim @shift.round.guess == ((old @shift).round.guess else old @choice)
+  claim @shift.round.scans == (old @shift).round.scans
+
   choice = @choice else return
   @shift.name(choice)
   @sweep = none
@@ -77,6 +97,13 @@ pub fn App.open_crate(edit self) {
 // Moves on from an open crate to the next one, or after the last to the report.
 pub fn App.move_on(edit self) {
   require @is_open()
+
+  claim @shift.log == (old @shift).log
+  claim if (old @shift).level is :last_call {
+    @page is :report
+  } else {
+    Int(@shift.level) == Int((old @shift).level) + 1 and @page is :crate and @choice is none
+  }
 
   if @shift.deal_next() {
     self = App { shift: @shift, is_filter_on: @is_filter_on }
@@ -97,6 +124,12 @@ pub fn App.toggle_filter(edit self) {
 }
 
 pub fn App.picture(self) -> Picture {
+  // Once a scan has been wiped in, the picture is that of the scans taken.
+  spec scans = @shift.round.scans
+  claim if not @is_sweeping() {
+    result == if @is_filter_on { picture.sharpened(scans) } else { picture.smeared(scans) }
+  }
+
   latest = if @is_filter_on { @shift.round.sharpened } else { @shift.round.smeared }
   sweep = @sweep else return latest
   List.filled_by(grid.cell_count, cell => {

@@ -13,7 +13,11 @@ pub type Direction = Int where 0 <= it < direction_count
 
 pub fn swing(from: Position, steps: i8) -> Position { (from + steps).floor_mod(position_count) }
 
-pub fn direction(position: Position) -> Direction { position % direction_count }
+pub fn direction(position: Position) -> Direction {
+  claim degrees(result) == degrees(position) % 180
+
+  position % direction_count
+}
 
 pub fn degrees(position: Position) -> Int { position * degrees_per_step }
 
