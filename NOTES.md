@@ -13,7 +13,7 @@
 6. Opening the crate shows what was really scanned, beside the picture that I made.
 
 ## Other rules
-- The check judges the sharpened picture, which has twelve shades, in the cells where two silhouettes disagree. Some patch of two by two of them has to differ by four shades between the two items' pictures. In the answer's picture, three quarters of them have to look right: shade 7 or more where it's solid, and 4 or less where it isn't.
+- The check judges the sharpened picture, which has twelve shades, in the cells where two silhouettes disagree. Some patch of two by two of them has to differ by four shades between the two items' pictures, with each cell brighter for the item that fills it. In the answer's picture, three quarters of them have to look right: shade 7 or more where it's solid, and 4 or less where it isn't.
 - One choice of angles has to work for every item in the lineup, and the answer is picked afterwards, so neither the lineup nor the packing hints at it.
 - The item is always upright, in the middle of the crate and at the scale of its silhouette. Lumps of scrap never touch a place where any item of the lineup could be.
 - The allowance goes from three scans for the first crate to six for the last.

@@ -36,6 +36,8 @@ fn is_clue(answer: Sighting, decoy: Sighting, cell: Cell) -> Bool {
 
 // A lone cell could be a streak, so the pictures have to differ by a patch of two by two clues.
 fn has_patch_of_clues(answer: Sighting, decoy: Sighting) -> Bool {
+  claim result == differ_by_a_patch(answer, decoy)
+
   for y in 0..grid.side - 1 {
     for x in 0..grid.side - 1 {
       corner = y * grid.side + x
@@ -54,8 +56,14 @@ fn has_patch_of_clues(answer: Sighting, decoy: Sighting) -> Bool {
 // The player never sees the decoy's picture. So where the silhouettes disagree, the answer's own
 // picture has to side with the answer in at least three cells out of four.
 fn points_to_answer(answer: Sighting, decoy: Item) -> Bool {
+  claim result == mostly_looks_right(answer, decoy)
+
   var disputed = 0, won = 0
   for cell in 0..grid.cell_count {
+    spec so_far = disputed_before(cell, answer.item, decoy)
+
+    invariant disputed == so_far.size and won == so_far.count(at => looks_right(answer, at))
+
     is_solid = answer.item.fills(cell)
     if is_solid != decoy.fills(cell) {
       disputed += 1
@@ -68,7 +76,40 @@ fn points_to_answer(answer: Sighting, decoy: Item) -> Bool {
   4 * won >= 3 * disputed
 }
 
+// These spec functions are NOTES.md's rule, for the claims. They have their own copy of each
+// figure, so that a slip in the code above can't change both.
+spec fn plainly_differ(a: Sighting, b: Sighting, cell: Cell) -> Bool {
+  (a.item.fills(cell) and not b.item.fills(cell) and a.picture[cell] >= b.picture[cell] + 4)
+    or (b.item.fills(cell) and not a.item.fills(cell) and b.picture[cell] >= a.picture[cell] + 4)
+}
+
+spec fn differ_by_a_patch(a: Sighting, b: Sighting) -> Bool {
+  any y in 0..27 {
+    any x in 0..27 {
+      plainly_differ(a, b, 28 * y + x)
+        and plainly_differ(a, b, 28 * y + x + 1)
+        and plainly_differ(a, b, 28 * (y + 1) + x)
+        and plainly_differ(a, b, 28 * (y + 1) + x + 1)
+    }
+  }
+}
+
+spec fn looks_right(seen: Sighting, cell: Cell) -> Bool {
+  if seen.item.fills(cell) { seen.picture[cell] >= 7 } else { seen.picture[cell] <= 4 }
+}
+
+spec fn disputed_before(end: Int, a: Item, b: Item) -> [Int] {
+  range_list(0, end).filter(cell => a.fills(cell) != b.fills(cell))
+}
+
+spec fn mostly_looks_right(answer: Sighting, decoy: Item) -> Bool {
+  disputed = disputed_before(784, answer.item, decoy)
+  4 * disputed.count(cell => looks_right(answer, cell)) >= 3 * disputed.size
+}
+
 pub fn visibly_separates(answer: Sighting, decoy: Sighting) -> Bool {
+  claim result == (differ_by_a_patch(answer, decoy) and mostly_looks_right(answer, decoy.item))
+
   // Pictures that look alike never pass, and nor do items with the same silhouette.
   claim if result {
     any cell in 0..grid.cell_count {

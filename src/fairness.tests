@@ -48,3 +48,42 @@ test "scattered clues aren't enough" {
   for cell in 0..784 by 2 { decoy.picture[cell] = answer.picture[cell] }
   expect not visibly_separates(answer, decoy)
 }
+
+// Returns the cells that only one of the two items fills.
+fn disputed_cells(a: Item, b: Item) -> List<Cell> {
+  List.filled_by(784, cell => Cell(cell)).filter(cell => a.fills(cell) != b.fills(cell))
+}
+
+test "exactly three quarters of the disputed cells are enough, and one fewer isn't" {
+  disputed = disputed_cells(low_grip, high_grip)
+  expect disputed.size == 24
+
+  // A middling shade looks wrong, whether the cell is solid or empty.
+  (spoiled, from_the_top) = (each(6, 7), each(true, false))
+  var answer = drawn(low_grip, 11, 0)
+  for cell in if from_the_top { disputed[..spoiled] } else { disputed[24 - spoiled..] } {
+    answer.picture[cell] = 5
+  }
+
+  expect visibly_separates(answer, drawn(high_grip, 11, 0)) == (spoiled == 6)
+}
+
+// Returns whether the grips are told apart if the pictures differ only in these cells of the low
+// one, which are counted from its top left.
+fn separated_by(clues: [(Int, Int)]) -> Bool {
+  answer = drawn(low_grip, 11, 0)
+  var decoy = Sighting { item: high_grip, picture: answer.picture }
+  for (x, y) in clues { decoy.picture[(20 + y) * 28 + 11 + x] = 7 }
+  visibly_separates(answer, decoy)
+}
+
+test "one patch of two by two is enough, but not with a corner missing" {
+  var patch: List<(Int, Int)> = [(0, 0), (1, 0), (0, 1), (1, 1)]
+  expect separated_by(patch)
+  _ = patch.remove(each(0..4))
+  expect not separated_by(patch)
+}
+
+test "a patch doesn't count where the silhouettes agree" {
+  expect not separated_by([(2, 0), (3, 0), (2, 1), (3, 1)])
+}
