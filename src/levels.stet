@@ -23,6 +23,9 @@ pub table Level | title: Str | kinds: Size | models: Size | straw: Density | lum
 pub fn Level.next(self) -> Level? { Level.all.get(Int(self) + 1) }
 
 pub fn Level.draw_lineup(self, edit rng: Rng) -> List<Item> {
+  // There's always a decoy, and there's a number key for each item.
+  claim result.size == @kinds * @models and 2 <= result.size <= 4
+
   kinds: List<Kind> = if self is :first_day {
     [:kettle, :anchor]
   } else {

@@ -1,3 +1,4 @@
+import random
 import ./grid { Contents }
 import ./items { Item, Kind }
 
@@ -55,4 +56,13 @@ test "the order of the scans doesn't matter" {
   contents = Item { kind: :kettle, model: :one }.packed_in(empty)
   (one_way, another) = (scans_of(contents, [1, 5, 8]), scans_of(contents, [8, 1, 5]))
   expect sharpened(one_way) == sharpened(another) and smeared(one_way) == smeared(another)
+}
+
+// The check judges one order of its angles, and a player may take them in another.
+test "any angles give the same picture in any order" (item: Item, seed: u8) {
+  var rng = random.new(seed)
+  plan: List<Direction> = rng.sample(List.filled_by(12, at => Direction(at)), rng.between(2, 6))
+  contents = item.packed_in(List.filled_by(784, _ => rng.between(0, 2)))
+  (shuffled, sorted) = (scans_of(contents, plan), scans_of(contents, plan.sorted()))
+  expect sharpened(shuffled) == sharpened(sorted) and smeared(shuffled) == smeared(sorted)
 }

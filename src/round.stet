@@ -107,3 +107,20 @@ pub fn Round.points(self) -> Int {
   if @guess != truth.answer { return 0 }
   @points_at_stake()
 }
+
+// Nothing calls this. It proves that a player can follow the checked angles on any crate: no scan
+// is refused, and the picture that comes of them is the one that the check judged.
+pub fn checked_angles_can_be_played(crate: Crate) -> Bool {
+  claim result
+
+  plan = crate.open().plan
+  var round = Round.new(crate)
+  for at, direction in plan {
+    invariant round.crate == crate and round.guess is none
+    invariant round.scans == plan[..at].map(done => crate.scan(done))
+
+    if round.take_scan(direction) is not :taken { return false }
+  }
+
+  round.sharpened == picture.sharpened(plan.map(direction => crate.scan(direction)))
+}

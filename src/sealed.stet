@@ -15,10 +15,19 @@ pub type Crate {
   answer: Size,  // A position in the lineup.
   plan: List<Direction>,
 }
-  claim @answer < @lineup.size
+  claim @answer < @lineup.size and 2 <= @lineup.size <= 4
 
   // Every crate can be solved within its allowance.
   claim @plan.size <= @allowance and fairness.is_fair(@lineup, @packing, @plan)
+
+  // A repeated scan is refused, so a plan that relied on one couldn't be followed.
+  claim has_no_repeats(@plan)
+
+pub spec fn has_no_repeats(plan: [Direction]) -> Bool {
+  every i in 0..plan.size {
+    every j in 0..i { plan[i] != plan[j] }
+  }
+}
 
 // What's found when a crate is opened. `plan` has the angles that were checked before the deal.
 pub data Truth { answer: Size, contents: Contents, plan: List<Direction> }
@@ -29,7 +38,7 @@ const plans_to_try = 24
 // Keeps drawing crates until one passes the check. The answer is picked only after that, so a
 // player learns nothing about it from the fact that this crate was dealt.
 pub fn deal(level: Level, edit rng: Rng) -> Crate {
-  claim result.allowance == level.allowance
+  claim result.allowance == level.allowance and result.lineup.size == level.kinds * level.models
 
   loop {
     lineup = level.draw_lineup(edit rng)
@@ -48,7 +57,7 @@ fn find_plan(
   edit rng: Rng,
 ) -> List<Direction>? {
   claim if result is some(plan) {
-    plan.size <= allowance and fairness.is_fair(lineup, packing, plan)
+    plan.size <= allowance and has_no_repeats(plan) and fairness.is_fair(lineup, packing, plan)
   }
 
   for _ in 0..plans_to_try {
@@ -61,7 +70,7 @@ fn find_plan(
 
 // Picks a direction from each of `count` sectors, since angles that are spread out show the most.
 fn draw_plan(count: Allowance, edit rng: Rng) -> List<Direction> {
-  claim result.size == count
+  claim result.size == count and has_no_repeats(result)
 
   start = rng.below(beam.direction_count)
   var plan = List<Direction>()
