@@ -29,3 +29,25 @@ test "a lineup has two to four different items, and no lump is where one could b
 test "the levels follow one another, and then end" {
   expect Level.first_day.next() == :odds_and_ends and Level.last_call.next() is none
 }
+
+test "no lump is next to where an item could be, even at a corner" (level: Level, seed: u8) {
+  var rng = random.new(seed)
+  lineup = level.draw_lineup(edit rng)
+  packing = level.draw_packing(lineup, edit rng)
+  expect packing.any(density => density > level.straw) == (level is not :first_day)
+  for cell, density in packing {
+    if density <= level.straw { continue }
+
+    // An item's square starts five cells in.
+    for x in cell % 28 - 1..=cell % 28 + 1 {
+      for y in cell / 28 - 1..=cell / 28 + 1 {
+        expect not lineup.any(item => item.covers(x - 5, y - 5))
+      }
+    }
+  }
+}
+
+test "the allowance goes from three scans to six" {
+  allowances = Level.all.map(level => level.allowance)
+  expect allowances.is_sorted() and allowances.first() == 3 and allowances.last() == 6
+}

@@ -40,6 +40,11 @@ const plans_to_try = 24
 pub fn deal(level: Level, edit rng: Rng) -> Crate {
   claim result.allowance == level.allowance and result.lineup.size == level.kinds * level.models
 
+  // The answer is the last thing drawn, and it's drawn from the whole lineup.
+  claim last Rng.below(_, choices) returned drawn
+    and choices == result.lineup.size
+    and drawn == result.answer
+
   loop {
     lineup = level.draw_lineup(edit rng)
     packing = level.draw_packing(lineup, edit rng)

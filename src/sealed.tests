@@ -32,3 +32,9 @@ test "no plan is found for a crate that can't be solved" {
   lineup = Level.first_day.draw_lineup(edit rng)
   expect find_plan(lineup, List.filled(784, 8), 2, edit rng) is none
 }
+
+test "each of four items can be the answer" {
+  var rng = random.new(3), answers = Set<Size>()
+  for _ in 0..16 { answers.add(deal(:odds_and_ends, edit rng).open().answer) }
+  expect answers == Set.of([0, 1, 2, 3])
+}
