@@ -66,3 +66,17 @@ test "any angles give the same picture in any order" (item: Item, seed: u8) {
   (shuffled, sorted) = (scans_of(contents, plan), scans_of(contents, plan.sorted()))
   expect sharpened(shuffled) == sharpened(sorted) and smeared(shuffled) == smeared(sorted)
 }
+
+test "the sharpened picture has a fixed scale, and the smear's densest cell is white" {
+  density = each(1..=8)
+  scans = scans_of(List.filled(784, density), [0, 4, 7])
+  expect sharpened(scans).all(shade => shade == [0, 1, 3, 4, 6, 7, 8, 10, 11][density])
+  expect smeared(scans).all(shade => shade == 11)
+}
+
+test "the smear adds up the rays that cross each cell" {
+  for cell, shade in smeared(scans_of(blocks_at([(4, 16)]), [0, 6])) {
+    crossings = [4 <= cell % 28 < 8, 16 <= cell / 28 < 20].count(crosses => crosses)
+    expect shade == [0, 6, 11][crossings]
+  }
+}

@@ -39,6 +39,18 @@ pub fn shadow(direction: Direction, cell: Cell) -> Shadow {
   shadows[direction * grid.cell_count + cell]
 }
 
+// How many parts of a cell's shadow are on this ray.
+spec fn parts_on(ray: Int, direction: Direction, cell: Cell) -> Int {
+  Shadow { first_ray, first_parts } = shadow(direction, cell)
+  if ray == first_ray { first_parts } else if ray == first_ray + 1 { 64 - first_parts } else { 0 }
+}
+
+// What a ray crosses in the cells before `end`.
+spec fn crossed(ray: Int, direction: Direction, amounts: [Int], end: Int) -> Int {
+  if not 0 < end <= min(amounts.size, 784) { return 0 }
+  crossed(ray, direction, amounts, end - 1) + amounts[end - 1] * parts_on(ray, direction, end - 1)
+}
+
 // Adds up an amount for each cell along the rays.
 pub fn project(amounts: [Int], direction: Direction) -> Profile {
   require amounts.size == grid.cell_count
@@ -46,8 +58,13 @@ pub fn project(amounts: [Int], direction: Direction) -> Profile {
   // The rays miss nothing, and count nothing twice.
   claim result.sum() == shadow_parts * amounts.sum()
 
+  // Each ray gets the cells that cast a shadow on it, and no others.
+  claim every ray in 0..ray_count { result[ray] == crossed(ray, direction, amounts, 784) }
+
   var profile = List.filled(ray_count, 0)
   for cell, amount in amounts {
+    invariant every ray in 0..ray_count { profile[ray] == crossed(ray, direction, amounts, cell) }
+
     Shadow { first_ray, first_parts } = shadow(direction, cell)
     on_first = amount * first_parts
     profile[first_ray] += on_first
@@ -60,6 +77,9 @@ pub fn project(amounts: [Int], direction: Direction) -> Profile {
 pub fn measure(contents: Contents, direction: Direction) -> Scan {
   claim result.direction == direction
   claim result.profile.sum() == shadow_parts * contents.sum()
+  claim every ray in 0..ray_count {
+    result.profile[ray] == crossed(ray, direction, contents.map(density => Int(density)), 784)
+  }
 
   Scan { direction, profile: project(contents.map(density => Int(density)), direction) }
 }

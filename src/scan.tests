@@ -40,3 +40,33 @@ test "a full crate's diagonal profile is a smooth triangle" {
     expect (F64(amount) / 64.0 - length).abs() < 1.0
   }
 }
+
+// Returns how much of a cell's area each ray covers, by trying 16 by 16 points in it.
+fn areas_covered(direction: Direction, cell: Cell) -> List<F64> {
+  angle = F64(direction) * pi / 12.0
+  (sin, cos) = (angle.sin(), angle.cos())
+  var areas = List.filled(40, 0.0)
+  for point in 0..256 {
+    x = F64(cell % 28 - 14) + (F64(point % 16) + 0.5) / 16.0
+    y = F64(cell / 28 - 14) + (F64(point / 16) + 0.5) / 16.0
+    ray = (20.0 + x * cos + y * sin).floor().to_int() else panic("it's finite")
+    areas[ray] += 1.0 / 256.0
+  }
+
+  areas
+}
+
+// The claims take the table of shadows as given, so this tries all of it. A shadow is drawn even,
+// where a square's tapers, which moves up to 1/8 of it. Rounding adds 1/128, and the points 1/32.
+test "every cell's shadow falls on the rays that cover it" {
+  direction = each(0..12)
+  for cell in 0..784 {
+    Shadow { first_ray, first_parts } = shadow(direction, cell)
+    var shares = List.filled(40, 0.0)
+    shares[first_ray] = F64(first_parts) / 64.0
+    shares[first_ray + 1] = 1.0 - shares[first_ray]
+    for ray, area in areas_covered(direction, cell) {
+      expect (shares[ray] - area).abs() <= 1.0 / 8.0 + 1.0 / 128.0 + 1.0 / 32.0
+    }
+  }
+}
