@@ -30,6 +30,10 @@ pub type App {
 
 pub fn App.new(seed: u32) -> App { App { shift: Shift.new(seed) } }
 
+pub spec fn App.differs_only_in_secrets(self, other: App) -> Bool {
+  @shift.differs_only_in_secrets(other.shift) and identical(self, App { ..other, shift: @shift })
+}
+
 pub fn App.swing(edit self, steps: i8) {
   @position = beam.swing(@position, steps)
   @is_aiming = true

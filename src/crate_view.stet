@@ -35,6 +35,19 @@ pub fn draw(edit frame: Frame, layout: Layout, app: App) {
   }
 }
 
+// Nothing calls this. It proves that a sealed crate's screen shows nothing of what's inside but the
+// scans: if those are the same in two games, so is every character and color.
+pub fn keeps_the_secret(blank: Frame, layout: Layout, a: App, b: App) -> ProofOnly<Bool> {
+  proved require a.differs_only_in_secrets(b)
+
+  claim result
+
+  var one = copy blank, other = copy blank
+  draw(edit one, layout, a)
+  draw(edit other, layout, b)
+  proof_only(identical(one, other))
+}
+
 fn draw_footer(edit frame: Frame, layout: Layout, message: Str, keys: Str) {
   all_keys = "{keys}  f filter  ? help  q quit"
   paint.centered(edit frame, layout.screen, frame.rows - 2, message)

@@ -46,6 +46,15 @@ pub fn Round.new(take crate: Crate) -> Round {
 // The crate, for other modules' claims. No code can call this.
 pub spec fn Round.dealt(self) -> Crate { @crate }
 
+// Both crates are sealed, and they differ at most in the answer, the packing and the checked
+// angles.
+pub spec fn Round.differs_only_in_secrets(self, other: Round) -> Bool {
+  @guess is none
+    and identical(self, Round { ..other, crate: @crate })
+    and @crate.lineup == other.crate.lineup
+    and @crate.allowance == other.crate.allowance
+}
+
 pub fn Round.lineup(self) -> [Item] { @crate.lineup }
 
 pub fn Round.scans_left(self) -> Int { @crate.allowance - @scans.size }

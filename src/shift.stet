@@ -37,6 +37,12 @@ pub fn Shift.new(seed: u32) -> Shift {
 // Returns the seed of a shift that's about to start.
 pub fn fresh_seed() -> u32 { u32(Random.below(1_000_000)) }
 
+// The seed and the generator count as secrets too, since the answer comes from them.
+pub spec fn Shift.differs_only_in_secrets(self, other: Shift) -> Bool {
+  @round.differs_only_in_secrets(other.round)
+    and identical(self, Shift { ..other, seed: @seed, rng: @rng, round: @round })
+}
+
 pub fn Shift.score(self) -> Int { @log.sum(entry => entry.points) }
 
 pub fn Shift.take_scan(edit self, direction: Direction) -> ScanOutcome {
