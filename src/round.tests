@@ -39,3 +39,8 @@ test "at every level, a blind guess is worth less on average than using every sc
   blind_win = points_for_naming + points_per_saved_scan * level.allowance
   expect blind_win < points_for_naming * level.kinds * level.models
 }
+
+// Starts the round again, with a crate that has this answer and doesn't show it in any scan.
+pub fn disguise(edit round: Round, answer: Size) {
+  round = Round.new(sealed.disguised(round.crate, answer))
+}

@@ -38,3 +38,11 @@ test "each of four items can be the answer" {
   for _ in 0..16 { answers.add(deal(:odds_and_ends, edit rng).open().answer) }
   expect answers == Set.of([0, 1, 2, 3])
 }
+
+// Returns a crate that scans alike whatever its answer is, since its packing is solid wherever an
+// item could be. It would never be dealt.
+pub fn disguised(crate: Crate, answer: Size) -> Crate {
+  var packing = crate.packing
+  for item in crate.lineup { packing = item.packed_in(packing) }
+  Crate { ..crate, packing, answer, plan: [answer] }
+}

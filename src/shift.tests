@@ -27,3 +27,5 @@ test "a seed deals the same crates however they're played" {
     expect hasty.round == careful.round
   }
 }
+
+pub fn disguise(edit shift: Shift, answer: Size) { round.disguise(edit shift.round, answer) }

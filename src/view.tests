@@ -1,40 +1,9 @@
+import ./game { down, left, right, start, up }
 import ./grid
 import ./picture
 import ./scan
 import ./scanner_view
-import ./sealed { Truth }
 import ./truth_view
-
-const right = "\x1b[C"
-const left = "\x1b[D"
-const up = "\x1b[A"
-const down = "\x1b[B"
-
-// A game that runs with no terminal.
-type Game { app: App, session: ui.Session, has_colors: Bool = true }
-
-fn start(seed: u32 = 1, size: (Int, Int) = (80, 24)) -> Game {
-  Game { app: App.new(seed), session: ui.Session.new(size) }
-}
-
-fn Game.render(edit self) -> Frame {
-  @session.render((edit provider) => with ui.View = edit provider { show(edit @app, @has_colors) })
-}
-
-// Types these keys, and returns the text on the screen.
-fn Game.press(edit self, keys: Str) -> Text {
-  @session.send_keys(keys)
-  @render().text()
-}
-
-fn Game.wait(edit self, time: Duration) -> Frame {
-  for _ in 0..time.ms() / 20 {
-    @session.advance(20ms)
-    _ = @render()
-  }
-
-  @render()
-}
 
 fn screen_after(keys: Str) -> Text {
   var game = start()
@@ -53,13 +22,6 @@ fn crate_colors(frame: Frame, first_column: Int) -> List<tui.Color> {
 fn shows_picture(frame: Frame, expected: picture.Picture) -> Bool {
   crate_colors(frame, 6)
     == expected.map(shade => tui.Color.numbered(scanner_view.shades[shade].color))
-}
-
-// Opens a copy of the crate.
-fn Game.peek(self) -> Truth {
-  var round = copy @app.shift.round
-  round.name(0)
-  round.truth() else panic("it was opened")
 }
 
 test "the arrows swing the beam all the way around" {

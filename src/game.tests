@@ -1,0 +1,63 @@
+// Plays the game by its keys, for the tests of the screens.
+import extra/term_ui as ui
+import extra/tui { Frame }
+import ./app { App }
+import ./sealed { Truth }
+import ./view
+
+pub const right = "\x1b[C"
+pub const left = "\x1b[D"
+pub const up = "\x1b[A"
+pub const down = "\x1b[B"
+
+// A game that runs with no terminal.
+pub data Game { app: App, session: ui.Session, has_colors: Bool = true }
+
+pub fn start(seed: u32 = 1, size: (Int, Int) = (80, 24)) -> Game {
+  Game { app: App.new(seed), session: ui.Session.new(size) }
+}
+
+pub fn Game.render(edit self) -> Frame {
+  @session.render((edit provider) => with ui.View = edit provider {
+    view.show(edit @app, @has_colors)
+  })
+}
+
+// Types these keys, and returns the text on the screen.
+pub fn Game.press(edit self, keys: Str) -> Text {
+  @session.send_keys(keys)
+  @render().text()
+}
+
+pub fn Game.wait(edit self, time: Duration) -> Frame {
+  for _ in 0..time.ms() / 20 {
+    @session.advance(20ms)
+    _ = @render()
+  }
+
+  @render()
+}
+
+// Opens a copy of the crate.
+pub fn Game.peek(self) -> Truth {
+  var round = copy @app.shift.round
+  round.name(0)
+  round.truth() else panic("it was opened")
+}
+
+// Returns the same game on another terminal.
+pub fn Game.moved_to(self, size: (Int, Int), has_colors: Bool = true) -> Game {
+  Game { app: @app, session: ui.Session.new(size), has_colors }
+}
+
+// Returns a new game at each crate of a shift.
+pub fn every_crate(seed: u32) -> List<Game> {
+  var game = start(seed), games = List<Game>()
+  for number in 1..=8 {
+    expect game.press("").contains("Crate {number} of 8")
+    games.push(game.moved_to((80, 24)))
+    _ = game.press("1\rn")
+  }
+
+  games
+}
