@@ -10,6 +10,9 @@ pub const left = "\x1b[D"
 pub const up = "\x1b[A"
 pub const down = "\x1b[B"
 
+// The smallest screen, and one for each of the next three zooms. Some are odd, and one is tall.
+pub const sizes: List<(Int, Int)> = [(80, 24), (121, 37), (160, 61), (203, 57)]
+
 // A game that runs with no terminal.
 pub data Game { app: App, session: ui.Session, has_colors: Bool = true }
 

@@ -1,0 +1,78 @@
+// Reads a screen as a player does. It finds things by looking, and doesn't ask the layout.
+import extra/tui { Frame, Style }
+import ./paint { Ink }
+
+pub data Screen { glyphs: List<List<Char>>, styles: List<List<Style>> }
+
+pub fn read(frame: Frame) -> Screen {
+  rows = frame.runs()
+  Screen {
+    glyphs: rows.map(row => row.flat_map(run => run.text.char_list())),
+    styles: rows.map(row => row.flat_map(run => run.text.char_list().map(_ => run.style))),
+  }
+}
+
+pub fn Screen.columns(self) -> Int { @glyphs[0].size }
+
+// Returns a pixel's color, or none where there's text. A row of the terminal has two of pixels.
+pub fn Screen.pixel(self, x: Int, y: Int) -> u8? {
+  (glyph, style) = (@glyphs[y / 2][x], @styles[y / 2][x])
+  if glyph is not ' ' | '▀' { return none }
+  color = if glyph == '▀' and y % 2 == 0 { style.color } else { style.background }
+  if color is :numbered(number) { number } else { none }
+}
+
+// Returns the column and row where this text starts.
+pub fn Screen.find(self, text: Str) -> (Int, Int)? {
+  wanted = text.char_list()
+  for row, line in @glyphs {
+    for column in 0..=line.size - wanted.size {
+      if line[column..column + wanted.size] == wanted { return (column, row) }
+    }
+  }
+
+  none
+}
+
+// The picture is in the left half of the screen, and the opened crate is in the right.
+pub type Half = left | right
+
+// The inside of a crate, in pixels.
+pub data Square { left: Int, top: Int, side: Int }
+
+const wall_color = 94
+const mark_color = 215
+
+fn is_wall(color: u8?) -> Bool { color == wall_color or color == mark_color }
+
+// Finds a crate by its wall.
+pub fn Screen.find_crate(self, half: Half) -> Square {
+  middle = @columns() / 2
+  (first, end) = if half is :left { (0, middle) } else { (middle, @columns()) }
+  var left = end, right = 0, top = 2 * @glyphs.size, bottom = 0
+  for y in 0..2 * @glyphs.size {
+    for x in first..end {
+      if @pixel(x, y) != wall_color { continue }
+      (left, right, top, bottom) = (min(left, x), max(right, x), min(top, y), max(bottom, y))
+    }
+  }
+
+  expect left < right and right - left == bottom - top
+  var thickness = 0
+  while is_wall(@pixel(left + thickness, top + thickness)) { thickness += 1 }
+
+  Square { left: left + thickness, top: top + thickness, side: right - left + 1 - 2 * thickness }
+}
+
+// Returns whether every pixel inside the crate has its cell's ink.
+pub fn Screen.shows_cells(self, half: Half, inks: [Ink]) -> Bool {
+  Square { left, top, side } = @find_crate(half)
+  for y in 0..side {
+    for x in 0..side {
+      cell = y * 28 / side * 28 + x * 28 / side
+      if @pixel(left + x, top + y) != inks[cell].color { return false }
+    }
+  }
+
+  side >= 28
+}

@@ -1,0 +1,64 @@
+import ./game { every_crate, right, sizes, start, up }
+import ./picture
+import ./readback
+import ./scan
+
+// The colors of air, straw and scrap, by density.
+const packing_colors: [u8; 9] = [16, 234, 236, 236, 101, 101, 137, 137, 179]
+
+fn expected_inks(contents: Contents, answer: Item, named: Item) -> List<Ink> {
+  List.filled_by(784, cell => {
+    if answer.fills(cell) {
+      expect contents[cell] == 8
+      if named.fills(cell) { item_ink } else { overlooked_ink }
+    } else if named.fills(cell) {
+      imagined_ink
+    } else {
+      Ink(packing_colors[contents[cell]], 0)
+    }
+  })
+}
+
+test "every crate opens beside the player's picture, with its packing, at every zoom" {
+  size = each(sizes)
+  for dealt in every_crate(3) {
+    (truth, lineup) = (dealt.peek(), dealt.app.shift.round.lineup())
+    scans = [scan.measure(truth.contents, 0), scan.measure(truth.contents, 7)]
+    seen = picture.sharpened(scans).map(shade => scanner_view.shades[shade])
+    for pick, named in lineup {
+      // It's opened while a scan is still being wiped in, and the rays are over the picture.
+      var game = dealt.moved_to(size)
+      text = game.press(" {up}{right} {right}{pick + 1}\r")
+      screen = readback.read(game.render())
+      expect screen.shows_cells(:left, seen)
+      expect screen.shows_cells(:right, expected_inks(truth.contents, lineup[truth.answer], named))
+
+      (picture_at, truth_at) = (screen.find_crate(:left), screen.find_crate(:right))
+      expect picture_at.side == truth_at.side and picture_at.top == truth_at.top
+
+      is_miss = pick != truth.answer
+      angles = truth.plan.map(direction => "{direction * 15}°").join(" ")
+      expect text.contains("Inside: the {lineup[truth.answer].name()}")
+      expect text.contains("A miss: you named the {named.name()}.") == is_miss
+      expect text.contains("Solvable at {angles}") == is_miss
+    }
+  }
+}
+
+test "the legend's colors are those of the marks" {
+  var game = start(size: each(sizes))
+  _ = game.press("{2 - game.peek().answer}\r")
+  screen = readback.read(game.render())
+  for (meaning, ink) in [("there, but not", overlooked_ink), ("in your pick, but", imagined_ink)] {
+    (column, row) = screen.find(meaning) else panic("a miss has a legend")
+    expect screen.pixel(column - 2, 2 * row) == ink.color
+  }
+}
+
+test "the item and the marks can't be taken for packing, or for each other" {
+  marks = [item_ink, overlooked_ink, imagined_ink]
+  expect Set.of(marks.map(ink => ink.color)).size == 3
+    and Set.of(marks.map(ink => ink.tone)).size == 3
+  packing = packing_ink(each(0..=8))
+  expect marks.all(ink => ink.color != packing.color)
+}
