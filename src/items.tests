@@ -26,3 +26,9 @@ test "an item sits in the middle of its crate" {
   expect contents[4 * 28 + 12] == 1 and contents[23 * 28 + 15] == 1
   expect anchor.name() == "anchor Mk 1"
 }
+
+test "an item is the right way round, in its silhouette and in the crate" {
+  (kettle, key) = (Item { kind: :kettle, model: :one }, Item { kind: :key, model: :four })
+  expect kettle.covers(0, 5) and not kettle.covers(17, 5) and not kettle.covers(0, 12)
+  expect key.fills(21 * 28 + 8) and not key.fills(21 * 28 + 19) and not key.fills(6 * 28 + 8)
+}

@@ -1,0 +1,72 @@
+import ./game { every_crate, sizes }
+import ./items { Kind, Model }
+import ./readback { Screen }
+
+fn label(number: Int, item: Item) -> Text { "[{number}] {item.kind.name} Mk {Int(item.model) + 1}" }
+
+// Returns which pixels this item takes up in a crate of this size, leaving out the five cells
+// around its square. So a silhouette is compared with the thing that would be scanned.
+fn shape_in_crate(item: Item, crate_side: Int) -> List<List<Bool>> {
+  contents = item.packed_in(List.filled(784, 0))
+  width = 18 * crate_side / 28
+  List.filled_by(width, y => List.filled_by(width, x => {
+    contents[(5 + y * 28 / crate_side) * 28 + 5 + x * 28 / crate_side] == 8
+  }))
+}
+
+// Returns whether this shape stands right on the label, and is centered on it to within a column.
+fn stands_over(screen: Screen, label: Str, shape: [List<Bool>], ink: Ink) -> Bool {
+  (column, row) = screen.find(label) else return false
+  (centered, top) = (column + (label.size - shape.size) / 2, 2 * (row - shape.size.ceil_div(2)))
+  for left in centered - 1..=min(centered + 1, screen.columns() - shape.size) {
+    seen = List.filled_by(shape.size, y => {
+      List.filled_by(shape.size, x => screen.pixel(left + x, top + y) == ink.color)
+    })
+
+    if seen == shape { return true }
+  }
+
+  false
+}
+
+fn expect_lineup(screen: Screen, lineup: [Item], choice: Size?, crate_side: Int) {
+  for at, item in lineup {
+    (ink, text) = (if choice == at { paint.accent } else { silhouette }, label(at + 1, item))
+    expect stands_over(screen, text, shape_in_crate(item, crate_side), ink)
+    expect (screen.find("> {text} <") is not none) == (choice == at)
+
+    // Nothing touches the label from below, where it could pass for that silhouette's.
+    (column, row) = screen.find(text) else panic("it was just found")
+    for x in column..column + text.size {
+      expect screen.pixel(x, 2 * row + 2) != silhouette.color
+      expect screen.pixel(x, 2 * row + 2) != paint.accent.color
+    }
+  }
+}
+
+test "each silhouette stands over its own label, at the picture's scale, and its key picks it" {
+  size = each(sizes)
+  for dealt in every_crate(4) {
+    lineup = dealt.app.shift.round.lineup()
+    var game = dealt.moved_to(size)
+    screen = readback.read(game.render())
+    crate_side = screen.find_crate(:left).side
+    expect_lineup(screen, lineup, none, crate_side)
+    for at, item in lineup {
+      expect game.press("{at + 1}").contains("Enter names the {item.name()} and")
+      expect_lineup(readback.read(game.render()), lineup, at, crate_side)
+    }
+  }
+}
+
+test "every item's silhouette is drawn whole, with room for its label" {
+  (kind, (columns, rows)) = (each(Kind.all), each(sizes))
+  lineup = Model.all.map(model => Item { kind, model })
+  layout = layout.of(columns, rows) else panic("it's large enough")
+  for choice in 0..4 {
+    var frame = Frame.new((columns, rows))
+    paint.clear(edit frame)
+    draw(edit frame, layout, lineup, choice)
+    expect_lineup(readback.read(frame), lineup, choice, layout.zoom.pixels(28))
+  }
+}
