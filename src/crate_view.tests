@@ -1,4 +1,8 @@
-import ./game { Game, every_crate, left, right, up }
+import ./game { Game, down, every_crate, left, right, sizes, start, up }
+import ./grid { Contents }
+import ./picture
+import ./readback { Screen }
+import ./scan
 
 // Returns every screen of a game that uses each key but Enter, and runs out of power.
 fn screens_until_opening(edit game: Game) -> List<List<List<tui.Run>>> {
@@ -32,4 +36,105 @@ test "at every crate, games whose scans agree look the same until the crate is o
     expect plays.all(screens => screens == plays[0])
     expect verdicts.size == plays.size  // The answers did differ.
   }
+}
+
+table Key     | bytes: Str | steps: Int {
+  clockwise   | right      | 1
+  back        | left       | -1
+  quarter     | up         | 6
+  quarter_off | down       | -6
+  space       | " "        | 0
+  filter      | "f"        | 0
+}
+
+// What a player could keep track of on paper. Angles are in degrees.
+data Notepad { allowance: Int, beam: Int = 0, scanned: List<Int> = [], is_filter_on: Bool = true }
+
+fn Notepad.press(edit self, key: Key) {
+  @beam = (@beam + 15 * key.steps + 360) % 360
+  if key is :filter { @is_filter_on = not @is_filter_on }
+  if key is :space and @scanned.size < @allowance { @scanned.push_unique(@beam % 180) }
+}
+
+// Expects a bar for each of 40 rays, in line with the crate, on a scale where `peak` fills the
+// room.
+fn expect_bars(screen: Screen, caption: Str, amounts: [Int], peak: Int, ink: paint.Ink) {
+  (_, caption_row) = screen.find(caption) else panic("there's no caption like {caption}")
+  crate = screen.find_crate(:left)
+  room = (layout.of(screen.columns(), screen.glyphs.size) else panic("it fits")).profile.rows
+  for x in 0..40 * crate.side / 28 {
+    (column, amount) = (crate.left - 6 * crate.side / 28 + x, amounts[x * 28 / crate.side])
+
+    // A bar is rounded up to an eighth of a row, so that a little material isn't taken for none.
+    height = screen.bar_height(column, caption_row - 1)
+    expect (height - 1) * peak < amount * 8 * room <= height * peak
+    expect screen.styles[caption_row - 1][column].color == :numbered(ink.color)
+  }
+}
+
+// Expects the power, the picture and the profile to be those of these scans of these contents.
+fn expect_scanner(frame: Frame, notes: Notepad, contents: Contents) {
+  (screen, used) = (readback.read(frame), notes.scanned.size)
+  power = frame.text().lines()[0].char_list().filter(glyph => glyph is '■' | '·')
+  expect power == List.filled(notes.allowance - used, '■') + List.filled(used, '·')
+
+  mode = if notes.is_filter_on { "sharpened" } else { "raw smear" }
+  latest = notes.scanned.last() else {
+    expect frame.text().contains("Beam {notes.beam}° · {mode}")
+    return
+  }
+
+  scans = notes.scanned.map(angle => scan.measure(contents, angle / 15))
+  shades = if notes.is_filter_on { picture.sharpened(scans) } else { picture.smeared(scans) }
+  expect screen.shows_cells(:left, shades.map(shade => scanner_view.shades[shade]))
+
+  is_under_beam = notes.scanned.has(notes.beam % 180)
+  shown = if is_under_beam { notes.beam % 180 } else { latest }
+  expect_bars(
+    screen,
+    "Beam {notes.beam}° · profile {shown}° · {mode}",
+    scan.measure(contents, shown / 15).profile,
+    scans.flat_map(taken => taken.profile).max() else panic("there's a scan"),
+    if is_under_beam { paint.accent } else { paint.muted },
+  )
+}
+
+fn expect_scanner_follows(edit game: Game, keys: [Key]) {
+  contents = game.peek().contents
+  var notes = Notepad { allowance: game.app.shift.level.allowance }
+  for key in keys {
+    _ = game.press(key.bytes)
+    notes.press(key)
+    expect_scanner(game.settle(), notes, contents)
+  }
+}
+
+test "at every crate and zoom, the picture and the profile are those of the scans" {
+  size = each(sizes)
+  for dealt in every_crate(6) {
+    var game = dealt.moved_to(size)
+
+    // This scans at 345° and 75°, leaves both, comes back to the first from behind, and scans
+    // again.
+    expect_scanner_follows(edit game, [
+      :back,
+      :space,
+      :quarter,
+      :space,
+      :clockwise,
+      :filter,
+      :back,
+      :quarter,
+      :space,
+      :clockwise,
+      :space,
+    ])
+  }
+}
+
+type Keys = List<Key> where it.size <= 30
+
+test "after any keys, the scanner shows what a player's notes would say" (keys: Keys, seed: u8) {
+  var game = start(seed)
+  expect_scanner_follows(edit game, keys)
 }

@@ -41,6 +41,17 @@ pub fn Game.wait(edit self, time: Duration) -> Frame {
   @render()
 }
 
+// Waits until nothing more would change by itself.
+pub fn Game.settle(edit self) -> Frame {
+  var frame = @render()
+  while @session.next_timeout() is some(time) {
+    @session.advance(time)
+    frame = @render()
+  }
+
+  frame
+}
+
 // Opens a copy of the crate.
 pub fn Game.peek(self) -> Truth {
   var round = copy @app.shift.round

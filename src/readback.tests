@@ -76,3 +76,14 @@ pub fn Screen.shows_cells(self, half: Half, inks: [Ink]) -> Bool {
 
   side >= 28
 }
+
+// Returns the height in eighths of the bar that stands on this row. It ends at the first character
+// that isn't a full block.
+pub fn Screen.bar_height(self, column: Int, bottom_row: Int) -> Int {
+  eighths = " ▁▂▃▄▅▆▇█".char_list().find(@glyphs[bottom_row][column]) else panic("it isn't a bar")
+  if eighths == 8 and @glyphs[bottom_row - 1][column] != '▀' {
+    8 + @bar_height(column, bottom_row - 1)
+  } else {
+    eighths
+  }
+}
