@@ -59,3 +59,11 @@ test "the largest seed is played, and named in the report" {
   Stdin.after(2s, "q")
   expect main() == 0 and Stdout.out.contains("4294967295")
 }
+
+test "NO_COLOR asks for shading characters too" {
+  run_as_written()
+  Env.vars["TERM"] = "xterm-256color"
+  Env.vars["NO_COLOR"] = "1"
+  Stdin.after(1s, "q")
+  expect main() == 0 and Stdout.out.contains("░")
+}

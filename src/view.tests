@@ -1,6 +1,7 @@
-import ./game { down, left, right, start, up }
+import ./game { Game, down, every_crate, left, right, sizes, start, up }
 import ./grid
 import ./picture
+import ./readback
 import ./scan
 import ./scanner_view
 import ./truth_view
@@ -180,5 +181,48 @@ test "no keys, at any size, break the game" (choices: Choices, wider: u8, taller
     game.session.send_event(events[choice % events.size])
     game.session.advance(100ms)
     expect game.render().text().contains("q quit")
+  }
+}
+
+// How much of a character each color fills on a terminal that lacks it, from 0 to 4.
+table tone_of(color: u8) -> Int {
+  16 or 233 or 234 or 236               => 0
+  17 or 18 or 24 or 88 or 94 or 101 or 137 or 179 => 1
+  25 or 31 or 100                       => 2
+  38 or 45 or 120 or 215                => 3
+  87 or 159 or 220 or 226 or 231 or 250 => 4
+  else                                  => panic("{color} has no tone")
+}
+
+// The character for two pixels, by the upper one's tone and then the lower one's.
+const shadings = [" ░░▄▄", "░░▒▒▄", "░▒▒▓▓", "▀▒▓▓█", "▀▀▓██"]
+
+// The other tests read the colored screen back cell for cell, so this carries them over.
+fn expect_same_without_colors(game: Game, size: (Int, Int)) {
+  var colored = game.moved_to(size), plain = game.moved_to(size, has_colors: false)
+  (screen, shaded) = (readback.read(colored.render()), readback.read(plain.render()))
+  glyphs = shadings.map(line => line.char_list())
+  for row, line in screen.glyphs {
+    expect shaded.glyphs[row] == List.filled_by(line.size, x => {
+      (some(upper), some(lower)) =
+        (screen.pixel(x, 2 * row), screen.pixel(x, 2 * row + 1)) else return line[x]
+
+      glyphs[tone_of(upper)][tone_of(lower)]
+    })
+
+    expect shaded.styles[row].all(style => style.background == :numbered(233))
+  }
+}
+
+test "without colors, every crate's screens are the same ones in shading characters" {
+  size = each(sizes)
+  for dealt in every_crate(8) {
+    var game = dealt.moved_to((80, 24))
+    miss = (game.peek().answer + 1) % game.app.shift.round.lineup().size
+    for keys in ["", "{right} {up} ", "f{miss + 1}", "f\r"] {
+      _ = game.press(keys)
+      _ = game.settle()
+      expect_same_without_colors(game, size)
+    }
   }
 }

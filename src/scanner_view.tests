@@ -1,0 +1,33 @@
+// Returns how light one of the terminal's numbered colors looks, from 0 to 100. This is CIE L*.
+fn lightness(color: u8) -> F64 {
+  (levels, at) = ([0, 95, 135, 175, 215, 255], Int(color) - 16)
+  luminance = if color >= 232 {
+    linear(8 + 10 * (Int(color) - 232))
+  } else {
+    0.2126 * linear(levels[at / 36])
+      + 0.7152 * linear(levels[at / 6 % 6])
+      + 0.0722 * linear(levels[at % 6])
+  }
+
+  if luminance > 0.008856 { 116.0 * luminance.pow(1.0 / 3.0) - 16.0 } else { 903.3 * luminance }
+}
+
+// Undoes sRGB's gamma.
+fn linear(level: Int) -> F64 {
+  share = F64(level) / 255.0
+  if share > 0.04045 { ((share + 0.055) / 1.055).pow(2.4) } else { share / 12.92 }
+}
+
+test "the shades go from black to white, and each is lighter than the one before" {
+  expect shades[0].color == 16 and shades[11].color == 231
+  shade = each(1..12)
+  expect lightness(shades[shade].color) > lightness(shades[shade - 1].color)
+  expect shades[shade].tone >= shades[shade - 1].tone
+}
+
+// The fairness check counts on this.
+test "shades that are four apart look plainly different, with or without colors" {
+  shade = each(4..12)
+  expect lightness(shades[shade].color) - lightness(shades[shade - 4].color) >= 30.0
+  expect shades[shade].tone > shades[shade - 4].tone
+}
