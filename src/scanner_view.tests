@@ -1,3 +1,6 @@
+import ./game { right, sizes, start, up }
+import ./readback { Screen }
+
 // Returns how light one of the terminal's numbered colors looks, from 0 to 100. This is CIE L*.
 fn lightness(color: u8) -> F64 {
   (levels, at) = ([0, 95, 135, 175, 215, 255], Int(color) - 16)
@@ -30,4 +33,28 @@ test "shades that are four apart look plainly different, with or without colors"
   shade = each(4..12)
   expect lightness(shades[shade].color) - lightness(shades[shade - 4].color) >= 30.0
   expect shades[shade].tone > shades[shade - 4].tone
+}
+
+// Returns which of the crate's sides have this ink at their middle, this many cells out. They go
+// clockwise from the top.
+fn sides_with(screen: Screen, ink: Ink, cells_out: Int) -> List<Bool> {
+  crate = screen.find_crate(:left)
+  (out, middle) = (cells_out * crate.side / 28, crate.side / 2)
+  far = crate.side - 1 + out
+  [(middle, -out), (far, middle), (middle, far), (-out, middle)].map(((x, y)) => {
+    screen.pixel(crate.left + x, crate.top + y) == ink.color
+  })
+}
+
+test "the lamp follows the arrows, and the wall is marked where a scan went through" {
+  var game = start(size: each(sizes))
+  _ = game.press(up)
+  aimed = readback.read(game.render())
+  expect sides_with(aimed, lamp, 2) == [false, true, false, false]
+  expect sides_with(aimed, scanned_mark, 1) == [false, false, false, false]
+
+  _ = game.press(" {right.repeat(6)}")
+  scanned = readback.read(game.settle())
+  expect sides_with(scanned, lamp, 2) == [false, false, true, false]
+  expect sides_with(scanned, scanned_mark, 1) == [false, true, false, true]
 }

@@ -53,6 +53,27 @@ test "a new scan is wiped across the picture" {
   expect game.session.next_timeout() is none  // Nothing runs while the player thinks.
 }
 
+test "a later scan is wiped over the picture that was there, and its bars keep pace" {
+  var game = start()
+  _ = game.press(" ")
+  _ = game.settle()
+  before = copy game.app.shift.round.sharpened
+  _ = game.press("{up} ")
+  latest = copy game.app.shift.round.sharpened
+  halfway = game.wait(200ms)
+  expect shows_picture(halfway, List.filled_by(784, cell => if cell / 28 < 14 {
+    latest[cell]
+  } else {
+    before[cell]
+  }))
+
+  (partial, whole) = (readback.read(halfway), readback.read(game.settle()))
+  expect whole.bar_height(19, 20) > 0 and whole.bar_height(20, 20) > 0
+  for ray in 0..40 {
+    expect partial.bar_height(ray, 20) == if ray < 20 { whole.bar_height(ray, 20) } else { 0 }
+  }
+}
+
 test "a scan from the opposite side is refused, and so is one too many" {
   opposite = screen_after(" {up}{up} ")
   expect opposite.contains("already scanned") and opposite.contains("Power ■ ■ ·")
@@ -83,6 +104,17 @@ test "a small terminal is asked to grow, and spends no scans" {
   expect game.press(" ").contains("at least 80 by 24")
   game.session.resize((80, 24))
   expect game.press("").contains("Power ■ ■ ■")
+}
+
+test "a small terminal ignores every key but q" {
+  var game = start(size: each((79, 24), (80, 23), (1, 1)))
+  _ = game.press("{right} f1\rn?")
+  game.session.resize((80, 24))
+  expect game.press("") == screen_after("")
+
+  game.session.resize((40, 10))
+  _ = game.press("q")
+  expect game.session.has_quit()
 }
 
 test "a number picks from the lineup, and only Enter names it" {
@@ -169,6 +201,38 @@ test "a whole shift ends with a report, and then another can start" {
 
   again = game.press("\r")
   expect again.contains("Crate 1 of 8") and again.contains("Score 0")
+}
+
+test "the report and the running score say how each crate went" {
+  var game = start(9), rows = List<Text>(), total = 0
+  for number in 1..=8 {
+    (level, lineup) = (game.app.shift.level, copy game.app.shift.round.lineup())
+    (answer, used, is_right) = (game.peek().answer, number % 4, number % 3 != 0)
+    choice = if is_right { answer } else { (answer + 1) % lineup.size }
+    opened = game.press(" {right}".repeat(used) + "{choice + 1}\r")
+
+    points = if is_right { 100 + 25 * (level.allowance - used) } else { 0 }
+    total += points
+    expect opened.lines()[0].trim().ends_with("Score {total}")
+    expect opened.contains("Right! {points} points") == is_right
+
+    outcome = if is_right { "{points}" } else { "missed" }
+    rows.push("{level.title} {lineup[answer].name()} {used} of {level.allowance} {outcome}")
+    _ = game.press("n")
+  }
+
+  report = game.press("").lines().map(line => line.words().list().join(" ")).join("\n")
+  expect report.contains("{rows.join("\n")}\n\nTotal {total}\n")
+}
+
+test "each new shift from the report has a fresh seed" {
+  var game = start(), seeds = Set<u32>()
+  for _ in 0..3 {
+    seeds.add(game.app.shift.seed)
+    _ = game.press("1\rn".repeat(8) + "\r")
+  }
+
+  expect seeds.size == 3
 }
 
 type Choices = List<u8> where it.size <= 60
