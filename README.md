@@ -19,20 +19,33 @@ It needs a terminal of at least 80 by 24, and looks best with 256 colors.
 | ?, q | Show the help, quit |
 
 ## What's proved
-- A crate's two pictures are worked out from the scans taken and nothing else, and opening the crate doesn't change them.
-- Each scan is of the contents that the opened crate reports, and its rays add up to all of the material, with none lost or counted twice.
-- The power is never overdrawn or spent twice on one direction. A new direction is never refused while the crate is sealed and there's power.
-- Only the first guess counts, and a crate is scored once. The right name scores 100 and 25 for each unused scan, and a miss scores 0.
+- **The pictures.** A crate's two pictures are worked out from the scans taken and nothing else, and opening the crate doesn't change them. What the smear and the filter make of the scans is only tested.
+- **The secret.** If two sealed crates differ only in the answer, the packing, the checked angles and the seed, and their scans agree, the crate's screen is drawn the same, at any size and with or without colors. The answer is the last thing that a deal draws, and is drawn from the whole lineup. The proof is about drawing one screen: that the keys and timers store nothing of the answer is only tested.
+- **The scans.** Each scan is of the contents that the opened crate reports. Each ray gets just the cells that cast a shadow on it, and the rays add up to all of the material, with none lost or counted twice. Where the shadows fall is only tested.
+- **The power.** A crate starts with the power that its level promises, which is never overdrawn or spent twice on one direction. A scan is taken along the beam, and a new direction is never refused while the crate is sealed and there's power.
+- **The score.** The item that's named is the one that was picked. Only the first guess counts, and a crate is scored once. The right name adds 100 and 25 for each unused scan, and a miss adds 0.
+- **The shift.** Only an open crate can be left. The next is dealt for the next level, sealed and unscanned, with two to four items in its lineup. After the eighth comes the report.
 
-A crate's answer is also a private field, and package.stet lets only src/round.stet scan or open the crate.
+These proofs start at the actions in src/app.stet, and are about calls that return. Which key does which action is only tested.
+
+A crate's answer is also a private field. package.stet lets only src/round.stet scan or open the crate, and keeps the modules that draw from scanning, naming or dealing on a copy of the game.
 
 ## What's checked at run time
-Before each deal, the game searches for angles within the allowance that visibly separate every item in the lineup from every other, and draws another crate if it finds none. It's proved that no crate skips this check, that the check judges the sharpened picture that a player would get from those angles, and that two pictures can't pass unless they differ by four shades somewhere that the silhouettes differ. The rest of what "visibly" means (see NOTES.md) is only tested, and so is that a deal finishes. Of 4,000 deals, the slowest took a quarter of a second.
+Before each deal, the game searches for angles within the allowance that visibly separate every item in the lineup from every other, and draws another crate if it finds none. It's proved that:
+- no crate skips this check.
+- the check is exactly the rule in NOTES.md, with its patch of two by two and its three quarters of the disputed cells.
+- a player can take every one of those angles, and taken in the order listed, they give the sharpened picture that the check judged.
+
+It's only tested that another order gives the same picture, and that a deal finishes. Of 4,000 deals, the slowest took a quarter of a second. Nothing checks that the rule's figures are what a person would call visible.
 
 ## What's only tested
-- That material lands on the right rays, and that the picture has streaks and ghosts and sharpens with more angles.
+- That every cell's shadow falls on the rays that cover it, in every direction.
+- That the picture has streaks and ghosts, sharpens with more angles, and has the right scale, and that each shade is lighter than the one before.
 - That a player who matches silhouettes to the picture, at the checked angles, finds the answer.
-- The screens and the keys. That includes drawing the picture and the truth cell for cell, and showing the same first screen whatever the answer is.
+- The items' shapes, which the claims take as given, and that scrap keeps clear of them.
+- What the screen shows. For all eight crates of a shift, at four sizes, the tests read back the picture, the profile's bars, each silhouette with its label, and the opened crate with its packing and marks. They compare the screens without colors to those with them, character for character.
+- That at each of the eight crates, games with different answers and the same scans look the same after every key, until the crate is opened.
+- The keys, the report, and that a seed deals the same crates however they're played.
 
 ## The code
 | In src/ | What it has |
@@ -44,3 +57,4 @@ Before each deal, the game searches for angles within the allowance that visibly
 | round, shift | The rules of one crate, and of eight in a row |
 | app, view, main | The interface's state, its keys, and starting it |
 | layout, paint, pages and the other views | Drawing |
+| game.tests, readback.tests | Helpers for tests, which play by the keys and read a screen back |
