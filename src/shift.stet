@@ -115,6 +115,7 @@ pub fn Shift.deal_next(edit self) -> Bool {
       and last sealed.deal(level: @level) returned dealt
       and dealt == @round.dealt()
       and @round.guess is none
+      and @round.scans.is_empty()
       and @round.scans_left() == @level.allowance
   } else {
     identical(self, old self)
