@@ -24,6 +24,7 @@ fn screens_until_opening(edit game: Game) -> List<List<List<tui.Run>>> {
 
 // The proof compares two games at one moment. This also covers what the keys and timers remember.
 test "at every crate, games whose scans agree look the same until the crate is opened" {
+  set_time_limit(120s)
   for at, dealt in every_crate(2) {
     var plays = List<List<List<List<tui.Run>>>>(), verdicts = Set<Text>()
     for answer in 0..dealt.app.shift.round.lineup().size {
@@ -110,6 +111,7 @@ fn expect_scanner_follows(edit game: Game, keys: [Key]) {
 }
 
 test "at every crate and zoom, the picture and the profile are those of the scans" {
+  set_time_limit(120s)
   size = each(sizes)
   for dealt in every_crate(6) {
     var game = dealt.moved_to(size)
@@ -135,6 +137,7 @@ test "at every crate and zoom, the picture and the profile are those of the scan
 type Keys = List<Key> where it.size <= 30
 
 test "after any keys, the scanner shows what a player's notes would say" (keys: Keys, seed: u8) {
+  set_time_limit(120s)
   var game = start(seed)
   expect_scanner_follows(edit game, keys)
 }

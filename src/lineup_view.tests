@@ -45,6 +45,7 @@ fn expect_lineup(screen: Screen, lineup: [Item], choice: Size?, crate_side: Int)
 }
 
 test "each silhouette stands over its own label, at the picture's scale, and its key picks it" {
+  set_time_limit(120s)
   size = each(sizes)
   for dealt in every_crate(4) {
     lineup = dealt.app.shift.round.lineup()

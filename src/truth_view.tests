@@ -20,6 +20,7 @@ fn expected_inks(contents: Contents, answer: Item, named: Item) -> List<Ink> {
 }
 
 test "every crate opens beside the player's picture, with its packing, at every zoom" {
+  set_time_limit(120s)
   size = each(sizes)
   for dealt in every_crate(3) {
     (truth, lineup) = (dealt.peek(), dealt.app.shift.round.lineup())

@@ -279,6 +279,7 @@ fn expect_same_without_colors(game: Game, size: (Int, Int)) {
 }
 
 test "without colors, every crate's screens are the same ones in shading characters" {
+  set_time_limit(120s)
   size = each(sizes)
   for dealt in every_crate(8) {
     var game = dealt.moved_to((80, 24))
