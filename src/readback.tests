@@ -40,6 +40,9 @@ pub type Half = left | right
 // The inside of a crate, in pixels.
 pub data Square { left: Int, top: Int, side: Int }
 
+// Returns the cell at this pixel, counted from the crate's top left.
+pub fn Square.cell(self, x: Int, y: Int) -> Int { y * 28 / @side * 28 + x * 28 / @side }
+
 const wall_color = 94
 const mark_color = 215
 
@@ -66,15 +69,14 @@ pub fn Screen.find_crate(self, half: Half) -> Square {
 
 // Returns whether every pixel inside the crate has its cell's ink.
 pub fn Screen.shows_cells(self, half: Half, inks: [Ink]) -> Bool {
-  Square { left, top, side } = @find_crate(half)
-  for y in 0..side {
-    for x in 0..side {
-      cell = y * 28 / side * 28 + x * 28 / side
-      if @pixel(left + x, top + y) != inks[cell].color { return false }
+  crate = @find_crate(half)
+  for y in 0..crate.side {
+    for x in 0..crate.side {
+      if @pixel(crate.left + x, crate.top + y) != inks[crate.cell(x, y)].color { return false }
     }
   }
 
-  side >= 28
+  crate.side >= 28
 }
 
 // Returns the height in eighths of the bar that stands on this row. It ends at the first character
@@ -86,4 +88,30 @@ pub fn Screen.bar_height(self, column: Int, bottom_row: Int) -> Int {
   } else {
     eighths
   }
+}
+
+pub type Look = solid | empty | unclear
+
+// Returns how a pixel looks on a screen without colors.
+fn Screen.look(self, x: Int, y: Int) -> Look {
+  match @glyphs[y / 2][x] {
+    '█' | '▓' => :solid
+    ' ' | '░' => :empty
+    '▀' => if y % 2 == 0 { :solid } else { :empty }
+    '▄' => if y % 2 == 0 { :empty } else { :solid }
+    else => :unclear
+  }
+}
+
+// Returns how each of a crate's cells looks on a screen without colors. A cell whose pixels
+// disagree is unclear.
+pub fn Screen.looks(self, crate: Square) -> List<Look> {
+  var seen = List.filled(784, List<Look>())
+  for y in 0..crate.side {
+    for x in 0..crate.side {
+      seen[crate.cell(x, y)].push_unique(@look(crate.left + x, crate.top + y))
+    }
+  }
+
+  seen.map(looks => if looks.size == 1 { looks[0] } else { Look.unclear })
 }

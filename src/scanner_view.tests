@@ -1,4 +1,4 @@
-import ./game { right, sizes, start, up }
+import ./game { Game, every_crate, right, sizes, start, up }
 import ./readback { Screen }
 
 // Returns how light one of the terminal's numbered colors looks, from 0 to 100. This is CIE L*.
@@ -57,4 +57,31 @@ test "the lamp follows the arrows, and the wall is marked where a scan went thro
   scanned = readback.read(game.settle())
   expect sides_with(scanned, lamp, 2) == [false, false, true, false]
   expect sides_with(scanned, scanned_mark, 1) == [false, true, false, true]
+}
+
+// Takes the checked angles, and expects the screen without colors to side with the answer in three
+// quarters of the cells where it differs from each decoy, as NOTES.md asks of the picture.
+fn expect_solvable_without_colors(dealt: Game, size: (Int, Int)) {
+  (truth, lineup) = (dealt.peek(), dealt.app.shift.round.lineup())
+  var game = dealt.moved_to(size)
+  for direction in truth.plan {
+    _ = game.press("{right.repeat(direction - game.app.position)} ")
+  }
+
+  crate = readback.read(game.settle()).find_crate(:left)
+  game.has_colors = false
+  looks = readback.read(game.render()).looks(crate)
+
+  answer = lineup[truth.answer]
+  for decoy in lineup {
+    disputed = List
+      .filled_by(784, cell => Cell(cell))
+      .filter(cell => answer.fills(cell) != decoy.fills(cell))
+    won = disputed.count(cell => looks[cell] == if answer.fills(cell) { :solid } else { :empty })
+    expect 4 * won >= 3 * disputed.size
+  }
+}
+
+test "without colors, the checked angles tell an anchor's flukes from its feet" {
+  expect_solvable_without_colors(every_crate(1676)[7], (80, 24))
 }
