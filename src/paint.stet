@@ -54,6 +54,11 @@ pub fn pixels(edit frame: Frame, area: Area, has_colors: Bool, ink_at: fn(Int, I
 // Returns one character for two pixels. It keeps a sharp edge between them, and averages a soft
 // one.
 fn shading(upper: Tone, lower: Tone) -> Str {
+  // Sharing a character never costs a pixel its look, whatever the other one is: a light one looks
+  // solid and a dark one looks empty. The fairness check counts on this.
+  claim if upper >= 3 { result is "█" | "▓" | "▀" } else if upper <= 1 { result is " " | "░" | "▄" }
+  claim if lower >= 3 { result is "█" | "▓" | "▄" } else if lower <= 1 { result is " " | "░" | "▀" }
+
   if upper - lower >= 3 { return "▀" }
   if lower - upper >= 3 { return "▄" }
   [" ", "░", "▒", "▓", "█"][(upper + lower).ceil_div(2)]

@@ -1,3 +1,4 @@
+import random
 import ./game { Game, every_crate, right, sizes, start, up }
 import ./readback { Screen }
 
@@ -84,4 +85,29 @@ fn expect_solvable_without_colors(dealt: Game, size: (Int, Int)) {
 
 test "without colors, the checked angles tell an anchor's flukes from its feet" {
   expect_solvable_without_colors(every_crate(1676)[7], (80, 24))
+}
+
+test "without colors, the checked angles show the answer at every crate and zoom" {
+  set_time_limit(120s)
+  size = each(sizes)
+  for dealt in every_crate(10) { expect_solvable_without_colors(dealt, size) }
+}
+
+// So what the fairness check counts as looking right does look right, on any terminal.
+test "without colors, a shade from 7 up looks solid and one up to 4 looks empty" (seed: u8) {
+  var rng = random.new(seed)
+  picture: Picture = List.filled_by(784, _ => rng.between(0, 11))
+  scanner = Scanner { picture, scanned: [0, 3], beam: 0, is_aiming: false }
+  for (columns, rows) in sizes {
+    colored = layout.of(columns, rows) else panic("it's large enough")
+    var frame = Frame.new((columns, rows))
+    paint.clear(edit frame)
+    draw(edit frame, colored, scanner)
+    crate = readback.read(frame).find_crate(:left)
+    draw(edit frame, Layout { ..colored, has_colors: false }, scanner)
+    for cell, look in readback.read(frame).looks(crate) {
+      if picture[cell] >= 7 { expect look is :solid }
+      if picture[cell] <= 4 { expect look is :empty }
+    }
+  }
 }
