@@ -51,17 +51,17 @@ pub fn pixels(edit frame: Frame, area: Area, has_colors: Bool, ink_at: fn(Int, I
   }
 }
 
-// Returns one character for two pixels. It keeps a sharp edge between them, and averages a soft
-// one.
+// Returns one character for two pixels. It keeps the edge between a light one and a dark one, and
+// otherwise averages them, rounding away from the middle tone.
 fn shading(upper: Tone, lower: Tone) -> Str {
   // Sharing a character never costs a pixel its look, whatever the other one is: a light one looks
   // solid and a dark one looks empty. The fairness check counts on this.
   claim if upper >= 3 { result is "█" | "▓" | "▀" } else if upper <= 1 { result is " " | "░" | "▄" }
   claim if lower >= 3 { result is "█" | "▓" | "▄" } else if lower <= 1 { result is " " | "░" | "▀" }
 
-  if upper - lower >= 3 { return "▀" }
-  if lower - upper >= 3 { return "▄" }
-  [" ", "░", "▒", "▓", "█"][(upper + lower).ceil_div(2)]
+  if upper >= 3 and lower <= 1 { return "▀" }
+  if lower >= 3 and upper <= 1 { return "▄" }
+  [" ", "░", "░", "░", "▒", "▓", "▓", "█", "█"][upper + lower]
 }
 
 // Draws a bar in each of the area's columns, given its height in eighths of a row.
@@ -80,7 +80,10 @@ const eighths = [" ", "▁", "▂", "▃", "▄", "▅", "▆", "▇", "█"]
 test shading {
   0, 0 => " "
   0, 1 => "░"
-  1, 3 => "▒"
+  1, 2 => "░"
+  2, 2 => "▒"
+  2, 3 => "▓"
+  1, 3 => "▄"
   4, 0 => "▀"
   1, 4 => "▄"
   4, 4 => "█"

@@ -259,7 +259,7 @@ table tone_of(color: u8) -> Int {
 }
 
 // The character for two pixels, by the upper one's tone and then the lower one's.
-const shadings = [" ░░▄▄", "░░▒▒▄", "░▒▒▓▓", "▀▒▓▓█", "▀▀▓██"]
+const shadings = [" ░░▄▄", "░░░▄▄", "░░▒▓▓", "▀▀▓▓█", "▀▀▓██"]
 
 // The other tests read the colored screen back cell for cell, so this carries them over.
 fn expect_same_without_colors(game: Game, size: (Int, Int)) {
