@@ -1,6 +1,6 @@
 import ./game { every_crate, right, sizes, start, up }
 import ./picture
-import ./readback
+import ./readback { Screen }
 import ./scan
 
 // The colors of air, straw and scrap, by density.
@@ -62,4 +62,22 @@ test "the item and the marks can't be taken for packing, or for each other" {
     and Set.of(marks.map(ink => ink.tone)).size == 3
   packing = packing_ink(each(0..=8))
   expect marks.all(ink => ink.color != packing.color)
+}
+
+// Returns the character that the legend gives for this meaning.
+fn legend_glyph(screen: Screen, meaning: Str) -> Char {
+  (column, row) = screen.find(meaning) else panic("a miss has a legend")
+  screen.glyphs[row][column - 2]
+}
+
+test "without colors, a miss marks an anchor's flukes and feet, and not the scrap" {
+  var game = every_crate(1676)[7].moved_to((80, 24), has_colors: false)
+  expect game.press("3\r").contains("Inside: the anchor Mk 1")
+
+  screen = readback.read(game.render())
+  inside = screen.glyphs[3..16].flat_map(row => copy row[46..74])
+
+  // Each fluke takes up five characters, and each foot three.
+  expect inside.count(glyph => glyph == legend_glyph(screen, "there, but not")) == 10
+  expect inside.count(glyph => glyph == legend_glyph(screen, "in your pick, but")) == 6
 }
