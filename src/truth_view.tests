@@ -1,4 +1,7 @@
+import random
 import ./game { every_crate, right, sizes, start, up }
+import ./items { Kind, Model }
+import ./levels { Level }
 import ./picture
 import ./readback { Screen }
 import ./scan
@@ -80,4 +83,79 @@ test "without colors, a miss marks an anchor's flukes and feet, and not the scra
   // Each fluke takes up five characters, and each foot three.
   expect inside.count(glyph => glyph == legend_glyph(screen, "there, but not")) == 10
   expect inside.count(glyph => glyph == legend_glyph(screen, "in your pick, but")) == 6
+}
+
+// Opens a crate without colors, and expects each character to say what's in its two pixels.
+fn expect_readable(answer: Item, named: Item, packing: Contents, size: (Int, Int)) {
+  truth = Truth { answer: 0, contents: answer.packed_in(packing), plan: [] }
+  colored = layout.of(size.0, size.1) else panic("it's large enough")
+  var frame = Frame.new(size)
+  paint.clear(edit frame)
+  draw(edit frame, colored, truth, answer, named)
+  crate = readback.read(frame).find_crate(:right)
+  draw(edit frame, Layout { ..colored, has_colors: false }, truth, answer, named)
+  screen = readback.read(frame)
+  overlooked = legend_glyph(screen, "there, but not")
+  imagined = legend_glyph(screen, "in your pick, but")
+
+  // The characters that are used for each thing. A row that's half wall is left out.
+  var glyphs_for = Map<Text, Set<Char>>()
+  for y in crate.top % 2..crate.side - 1 by 2 {
+    for x in 0..crate.side {
+      cells = [crate.cell(x, y), crate.cell(x, y + 1)]
+      densest = max(packing[cells[0]], packing[cells[1]])
+      thing = match (answer.fills(cells[0]), answer.fills(cells[1])) {
+        _ if cells.any(cell => answer.fills(cell) and not named.fills(cell)) => "overlooked"
+        (true, true) => "item"
+        (true, false) => "item above"
+        (false, true) => "item below"
+        _ if cells.any(cell => named.fills(cell)) => "imagined"
+        _ => if densest >= 4 { "scrap" } else if densest > 0 { "straw" } else { "air" }
+      }
+
+      glyph = screen.glyphs[(crate.top + y) / 2][crate.left + x]
+      glyphs_for.get_or_insert(thing, Set()).add(glyph)
+    }
+  }
+
+  // Each thing has one character, which nothing else has.
+  expect glyphs_for.all((_, glyphs) => glyphs.size == 1)
+  glyph_for = Map.of_pairs(glyphs_for.map((thing, glyphs) => (thing, glyphs.keys()[0])))
+  expect Set.of(glyph_for.values()).size == glyph_for.size
+  expect glyph_for.get("item") == '█' and glyph_for.get("air") is none | some(' ')
+
+  // Each way in which the two differ is marked, as the legend says.
+  all_cells = List.filled_by(784, cell => Cell(cell))
+  if all_cells.any(cell => answer.fills(cell) and not named.fills(cell)) {
+    expect glyph_for.get("overlooked") == overlooked
+  }
+
+  if all_cells.any(cell => named.fills(cell) and not answer.fills(cell)) {
+    expect glyph_for.get("imagined") == imagined
+  }
+}
+
+test "without colors, any miss can be read from the opened crate" (
+  answer: Item,
+  named: Item,
+  level: Level,
+  seed: u8,
+) {
+  if answer == named { return }
+
+  var rng = random.new(seed)
+  packing = level.draw_packing([answer, named], edit rng)
+  for size in sizes { expect_readable(answer, named, packing, size) }
+}
+
+test "without colors, every miss between twins can be read on the smallest screen" {
+  kind = each(Kind.all)
+  twins = Model.all.map(model => Item { kind, model })
+  var rng = random.new(1)
+  packing = Level.last_call.draw_packing(twins, edit rng)
+  for answer in twins {
+    for named in twins {
+      if answer != named { expect_readable(answer, named, packing, (80, 24)) }
+    }
+  }
 }
