@@ -22,6 +22,7 @@
 - A miss doesn't end the shift. The opened crate marks where the pick differs from the truth, and lists the angles that were checked.
 - The profile shown is the one under the beam, or else the latest, dimmed. A crate's profiles share one scale, on which the tallest bar fills the room. Bars are rounded up, so a ray that crossed anything has one.
 - The raw smear is scaled so that its densest cell is white. The sharpened picture has a fixed scale, on which a solid is white.
-- A terminal with fewer than 256 colors, or with NO_COLOR set, gets five shading characters. That picture is coarser, but every cell that the check counts as looking solid or empty still does. The opened crate then leaves out the straw, and a thin part that the pick lacked can look like the rest of the item.
+- A terminal with fewer than 256 colors, or with NO_COLOR set, gets five shading characters. That picture is coarser, but every cell that the check counts as looking solid or empty still does.
+- On such a terminal the opened crate has `#` for what the pick lacked, `x` for what only the pick had, `▒` for scrap and `·` for straw. Two cells share a character there, and an `x` never covers any of the real item.
 - Below 80 by 24 the game asks for more room, and ignores every key but those that quit.
 - A seed deals the same crates however they're played. A new shift from the report gets a fresh seed.

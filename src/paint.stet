@@ -2,12 +2,13 @@
 import extra/tui { Frame, Style }
 
 // `color` is one of the terminal's 256 numbered colors, which look the same whatever its theme is.
-// A terminal that lacks them shows `tone`, as one of five shading characters.
-pub data Ink { color: u8, tone: Tone }
+// A terminal that lacks them shows `tone`, as one of five shading characters. Tones get blended, so
+// an ink that has to be recognized there has a `symbol` too.
+pub data Ink { color: u8, tone: Tone, symbol: Char? }
 
 pub type Tone = Int where 0 <= it <= 4
 
-pub fn Ink.new(color: u8, tone: Tone) -> Ink { Ink { color, tone } }
+pub fn Ink.new(color: u8, tone: Tone, symbol: Char? = none) -> Ink { Ink { color, tone, symbol } }
 
 pub const backdrop = Ink(233, 0)
 pub const normal = Ink(252, 4)
@@ -44,11 +45,20 @@ pub fn pixels(edit frame: Frame, area: Area, has_colors: Bool, ink_at: fn(Int, I
       if has_colors {
         glyph = if upper == lower { " " } else { "▀" }
         frame.put(area.left + x, area.top + row, glyph, style(upper, lower))
+      } else if symbol(upper, lower) is some(glyph) {
+        text(edit frame, area.left + x, area.top + row, "{glyph}")
       } else {
         text(edit frame, area.left + x, area.top + row, shading(upper.tone, lower.tone))
       }
     }
   }
+}
+
+// A pixel's symbol fills the character, unless that would hide a lighter pixel.
+fn symbol(upper: Ink, lower: Ink) -> Char? {
+  if upper.tone > lower.tone { return upper.symbol }
+  if lower.tone > upper.tone { return lower.symbol }
+  upper.symbol else lower.symbol
 }
 
 // Returns one character for two pixels. It keeps the edge between a light one and a dark one, and

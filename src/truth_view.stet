@@ -10,19 +10,19 @@ import ./sealed { Truth }
 
 // The real item is light and everything else is dark, so that its shape stands out even in a miss.
 pub const item_ink = Ink(231, 4)
-pub const overlooked_ink = Ink(120, 3)
-pub const imagined_ink = Ink(88, 1)
+pub const overlooked_ink = Ink(120, 4, '#')
+pub const imagined_ink = Ink(88, 1, 'x')
 
 table packing_ink(density: grid.Density) -> Ink {
   0     => Ink(16, 0)
-  1     => Ink(234, 0)
-  2..=3 => Ink(236, 0)
-  4..=5 => Ink(101, 1)
-  6..=7 => Ink(137, 1)
-  8     => Ink(179, 1)
+  1     => Ink(234, 0, '·')
+  2..=3 => Ink(236, 0, '·')
+  4..=5 => Ink(101, 1, '▒')
+  6..=7 => Ink(137, 1, '▒')
+  8     => Ink(179, 1, '▒')
 }
 
-// After a miss, the colors show where the named item and the real one differ.
+// After a miss, the inks show where the named item and the real one differ.
 fn ink_at(cell: Cell, contents: Contents, answer: Item, named: Item) -> Ink {
   match (answer.fills(cell), named.fills(cell)) {
     (true, true) => item_ink

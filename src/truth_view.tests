@@ -62,7 +62,7 @@ test "the legend's colors are those of the marks" {
 test "the item and the marks can't be taken for packing, or for each other" {
   marks = [item_ink, overlooked_ink, imagined_ink]
   expect Set.of(marks.map(ink => ink.color)).size == 3
-    and Set.of(marks.map(ink => ink.tone)).size == 3
+    and Set.of(marks.map(ink => ink.symbol)).size == 3
   packing = packing_ink(each(0..=8))
   expect marks.all(ink => ink.color != packing.color)
 }

@@ -250,15 +250,24 @@ test "no keys, at any size, break the game" (choices: Choices, wider: u8, taller
 
 // How much of a character each color fills on a terminal that lacks it, from 0 to 4.
 table tone_of(color: u8) -> Int {
-  16 or 233 or 234 or 236               => 0
+  16 or 233 or 234 or 236                      => 0
   17 or 18 or 24 or 88 or 94 or 101 or 137 or 179 => 1
-  25 or 31 or 100                       => 2
-  38 or 45 or 120 or 215                => 3
-  87 or 159 or 220 or 226 or 231 or 250 => 4
-  else                                  => panic("{color} has no tone")
+  25 or 31 or 100                              => 2
+  38 or 45 or 215                              => 3
+  87 or 120 or 159 or 220 or 226 or 231 or 250 => 4
+  else                                         => panic("{color} has no tone")
 }
 
-// The character for two pixels, by the upper one's tone and then the lower one's.
+// The opened crate's marks and packing have characters of their own.
+table symbol_of(color: u8) -> Char? {
+  120               => '#'
+  88                => 'x'
+  101 or 137 or 179 => '▒'
+  234 or 236        => '·'
+  else              => none
+}
+
+// The character for two other pixels, by the upper one's tone and then the lower one's.
 const shadings = [" ░░▄▄", "░░░▄▄", "░░▒▓▓", "▀▀▓▓█", "▀▀▓██"]
 
 // The other tests read the colored screen back cell for cell, so this carries them over.
@@ -271,7 +280,10 @@ fn expect_same_without_colors(game: Game, size: (Int, Int)) {
       (some(upper), some(lower)) =
         (screen.pixel(x, 2 * row), screen.pixel(x, 2 * row + 1)) else return line[x]
 
-      glyphs[tone_of(upper)][tone_of(lower)]
+      lightest =
+        [upper, lower].filter(color => tone_of(color) == max(tone_of(upper), tone_of(lower)))
+      lightest.filter_map(color => symbol_of(color)).first()
+        else glyphs[tone_of(upper)][tone_of(lower)]
     })
 
     expect shaded.styles[row].all(style => style.background == :numbered(233))
