@@ -141,3 +141,13 @@ test "after any keys, the scanner shows what a player's notes would say" (keys: 
   var game = start(seed)
   expect_scanner_follows(edit game, keys)
 }
+
+test "a kettle's spout is on the left of its profile, with the beam on either side of the top" {
+  var game = start(2)
+  expect game.app.shift.round.lineup()[game.peek().answer].name() == "kettle Mk 1"
+
+  // Column 13 is under the thin spout, and column 26 is under the far side of the body.
+  _ = game.press(each("", right, left) + " ")
+  screen = readback.read(game.settle())
+  expect 0 < screen.bar_height(13, 20) < screen.bar_height(26, 20)
+}
