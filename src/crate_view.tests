@@ -73,6 +73,14 @@ fn expect_bars(screen: Screen, caption: Str, amounts: [Int], peak: Int, ink: pai
   }
 }
 
+// Returns what each ray crossed, starting on the side of the crate's top left cell and ending on
+// that of its top right one. Level rays go from the top down.
+fn amounts_from_the_left(contents: Contents, direction: beam.Direction) -> List<Int> {
+  amounts = scan.measure(contents, direction).profile
+  (top_left, top_right) = (scan.shadow(direction, 0), scan.shadow(direction, 27))
+  if top_left.first_ray <= top_right.first_ray { amounts } else { amounts.reversed() }
+}
+
 // Expects the power, the picture and the profile to be those of these scans of these contents.
 fn expect_scanner(frame: Frame, notes: Notepad, contents: Contents) {
   (screen, used) = (readback.read(frame), notes.scanned.size)
@@ -94,7 +102,7 @@ fn expect_scanner(frame: Frame, notes: Notepad, contents: Contents) {
   expect_bars(
     screen,
     "Beam {notes.beam}° · profile {shown}° · {mode}",
-    scan.measure(contents, shown / 15).profile,
+    amounts_from_the_left(contents, shown / 15),
     scans.flat_map(taken => taken.profile).max() else panic("there's a scan"),
     if is_under_beam { paint.accent } else { paint.muted },
   )
@@ -132,6 +140,14 @@ test "at every crate and zoom, the picture and the profile are those of the scan
       :space,
     ])
   }
+}
+
+test "wherever the beam is, the bars are in the order of their rays on the screen" {
+  var game = start(2)
+  steps = each(0..24)
+  _ = game.press("{right.repeat(steps)} ")
+  notes = Notepad { allowance: 3, beam: 15 * steps, scanned: [15 * steps % 180] }
+  expect_scanner(game.settle(), notes, game.peek().contents)
 }
 
 type Keys = List<Key> where it.size <= 30
