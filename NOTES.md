@@ -21,6 +21,7 @@
 - A player may guess without scanning, but on average that scores less than a right answer that uses every scan.
 - A miss doesn't end the shift. The opened crate marks where the pick differs from the truth, and lists the angles that were checked.
 - The profile shown is the one under the beam, or else the latest, dimmed. A crate's profiles share one scale, on which the tallest bar fills the room. Bars are rounded up, so a ray that crossed anything has one.
+- The bars are in the order of their rays on the screen, from left to right, or from the top down when the rays are level.
 - The raw smear is scaled so that its densest cell is white. The sharpened picture has a fixed scale, on which a solid is white.
 - A terminal with fewer than 256 colors, or with NO_COLOR set, gets five shading characters. That picture is coarser, but every cell that the check counts as looking solid or empty still does.
 - On such a terminal the opened crate has `#` for what the pick lacked, `x` for what only the pick had, `▒` for scrap and `·` for straw. Two cells share a character there, and an `x` never covers any of the real item.

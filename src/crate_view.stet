@@ -76,8 +76,7 @@ fn draw_profile(edit frame: Frame, layout: Layout, app: App) {
     // A crate's profiles share a scale, so that they can be compared.
     peak = scans.flat_map(taken => taken.profile).max() else panic("there's a scan")
     ink = if under_beam is none { paint.muted } else { paint.accent }
-    amounts = shown.profile[..app.rays_shown(shown.direction)]
-    scanner_view.draw_profile(edit frame, layout, amounts, peak, ink)
+    scanner_view.draw_profile(edit frame, layout, shown, app.rays_shown(shown.direction), peak, ink)
     caption.add(" · profile {beam.degrees(shown.direction)}°")
   }
 

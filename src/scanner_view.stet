@@ -5,6 +5,7 @@ import ./grid { Cell }
 import ./layout { Layout }
 import ./paint { Area, Ink }
 import ./picture { Picture }
+import ./scan { Scan }
 
 // From black through blue to white. Each is lighter than the one before.
 pub const shades: [Ink; 12] = [
@@ -97,11 +98,23 @@ fn is_ray(position: Position, x: Int, y: Int, side: Int) -> Bool {
   [side / 8, side * 3 / 8].any(at => (distance - F64(at) - 0.5).abs() < offset.shadow_width / 2.0)
 }
 
-// Draws a bar for each of these rays, from the left. `peak` is the amount that fills the height.
-pub fn draw_profile(edit frame: Frame, layout: Layout, amounts: [Int], peak: Int, ink: Ink) {
+// Draws a bar for each of a scan's first `rays_shown` rays, in their order on the screen. `peak` is
+// the amount that fills the height.
+pub fn draw_profile(
+  edit frame: Frame,
+  layout: Layout,
+  taken: Scan,
+  rays_shown: Int,
+  peak: Int,
+  ink: Ink,
+) {
+  // Past a quarter turn, a scan's first ray is on the right of the crate.
+  starts_on_the_right = beam.degrees(taken.direction) > 90
   paint.bars(edit frame, layout.profile, ink, x => {
-    amount = amounts.get(layout.zoom.cell(x)) else return 0
-    (amount * 8 * layout.profile.rows).ceil_div(peak)
+    bar = layout.zoom.cell(x)
+    at = if starts_on_the_right { scan.ray_count - 1 - bar } else { bar }
+    if at >= rays_shown { return 0 }
+    (taken.profile[at] * 8 * layout.profile.rows).ceil_div(peak)
   })
 }
 

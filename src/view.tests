@@ -74,6 +74,16 @@ test "a later scan is wiped over the picture that was there, and its bars keep p
   }
 }
 
+test "a scan that's wiped in from the right gets its bars from the right" {
+  var game = start()
+  _ = game.press("{left} ")
+  (partial, whole) = (readback.read(game.wait(200ms)), readback.read(game.settle()))
+  expect whole.bar_height(19, 20) > 0 and whole.bar_height(20, 20) > 0
+  for bar in 0..40 {
+    expect partial.bar_height(bar, 20) == if bar >= 20 { whole.bar_height(bar, 20) } else { 0 }
+  }
+}
+
 test "a scan from the opposite side is refused, and so is one too many" {
   opposite = screen_after(" {up}{up} ")
   expect opposite.contains("already scanned") and opposite.contains("Power ■ ■ ·")
