@@ -28,19 +28,30 @@ pub type App {
   // Enter never names something that isn't in the lineup.
   claim if @choice is some(choice) { choice < @shift.round.lineup().size }
 
-pub fn App.new(seed: u32) -> App { App { shift: Shift.new(seed) } }
+pub fn App.new(seed: u32) -> App {
+  claim last Shift.new(from) returned started and from == seed and identical(started, result.shift)
+
+  App { shift: Shift.new(seed) }
+}
 
 pub spec fn App.differs_only_in_secrets(self, other: App) -> Bool {
   @shift.differs_only_in_secrets(other.shift) and identical(self, App { ..other, shift: @shift })
 }
 
 pub fn App.swing(edit self, steps: i8) {
+  // Only scanning, opening the crate and moving on change the game. Every other action claims this.
+  claim identical(@shift, old @shift)
+
   @position = beam.swing(@position, steps)
   @is_aiming = true
   @last_scan = none
 }
 
-pub fn App.stop_aiming(edit self) { @is_aiming = false }
+pub fn App.stop_aiming(edit self) {
+  claim identical(@shift, old @shift)
+
+  @is_aiming = false
+}
 
 pub fn App.take_scan(edit self) {
   // The scan is along the beam, and is only refused for a repeat, no power or an open crate.
@@ -53,6 +64,7 @@ pub fn App.take_scan(edit self) {
   }
 
   claim @shift.round.guess == was.guess and @position == old @position
+  claim @shift.round.dealt() == was.dealt() and @shift.log == (old @shift).log
 
   (before, direction) = (@picture(), beam.direction(@position))
   @last_scan = @shift.take_scan(direction)
@@ -63,6 +75,8 @@ pub fn App.take_scan(edit self) {
 pub fn App.is_sweeping(self) -> Bool { @sweep is not none }
 
 pub fn App.advance_sweep(edit self) {
+  claim identical(@shift, old @shift)
+
   edit sweep = @sweep else return
   sweep.rays_done += rays_per_step
   if sweep.rays_done >= scan.ray_count { @sweep = none }
@@ -93,6 +107,10 @@ pub fn App.open_crate(edit self) {
   claim @shift.round.guess == ((old @shift).round.guess else old @choice)
   claim @shift.round.scans == (old @shift).round.scans
 
+  // It's the same crate, and the score rises by what the crate is now worth.
+  claim @shift.round.dealt() == (old @shift).round.dealt()
+  claim @shift.score() - (old @shift).score() == @shift.round.points() - (old @shift).round.points()
+
   choice = @choice else return
   @shift.name(choice)
   @sweep = none
@@ -106,7 +124,11 @@ pub fn App.move_on(edit self) {
   claim if (old @shift).level is :last_call {
     @page is :report
   } else {
-    Int(@shift.level) == Int((old @shift).level) + 1 and @page is :crate and @choice is none
+    Int(@shift.level) == Int((old @shift).level) + 1
+      and @page is :crate
+      and @choice is none
+      and @shift.round.guess is none
+      and @shift.round.scans.is_empty()
   }
 
   if @shift.deal_next() {
@@ -116,13 +138,23 @@ pub fn App.move_on(edit self) {
   }
 }
 
-pub fn App.show_help(edit self) { @page = :help }
+pub fn App.show_help(edit self) {
+  claim identical(@shift, old @shift)
 
-pub fn App.close_help(edit self) { @page = :crate }
+  @page = :help
+}
+
+pub fn App.close_help(edit self) {
+  claim identical(@shift, old @shift)
+
+  @page = :crate
+}
 
 pub fn App.is_open(self) -> Bool { @shift.round.guess is not none }
 
 pub fn App.toggle_filter(edit self) {
+  claim identical(@shift, old @shift)
+
   @is_filter_on = not @is_filter_on
   @sweep = none
 }
