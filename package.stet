@@ -10,5 +10,6 @@ limits src/main.stet
 
   // Nor can the drawing code get at it by playing on a copy of the game, or dealing the seed again.
   only src/app may use src/shift.Shift.new, src/shift.Shift.name, src/shift.Shift.take_scan
-  only src/view may use src/app.App.open_crate, src/app.App.take_scan
+  only src/app may use src/shift.Shift.deal_next
+  only src/view may use src/app.App.open_crate, src/app.App.take_scan, src/app.App.move_on
   only src/main, src/view may use src/app.App.new
