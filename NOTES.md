@@ -1,7 +1,7 @@
 # Notes
 
 ## Open questions about the spec
-- **What does "visibly separates" mean?** The spec doesn't say. We take it to mean two things at once: the picture would look plainly different with the decoy in the crate, and the picture that the player does get looks more like the answer than the decoy. The figures are below, and were set by eye.
+- **What does "visibly separates" mean?** The spec doesn't say. We take it to mean two things at once: the picture would look plainly different with the decoy in the crate, and the picture that the player does get looks more like the answer than the decoy. The figures are below, and were set by eye. They let through some hard pictures, such as the last crate of `--seed 1676`, and they all but rule out padlocks in the last two crates. Stricter figures would make those crates easier and less varied.
 - **How long is a game?** The spec speaks only of early and later crates. We play a shift of eight, and save nothing.
 
 ## Rules that must always hold
@@ -20,7 +20,7 @@
 - Opposite sides of the crate give the same rays. A scan that repeats them is refused, and costs nothing.
 - A player may guess without scanning, but on average that scores less than a right answer that uses every scan.
 - A miss doesn't end the shift. The opened crate marks where the pick differs from the truth, and lists the angles that were checked.
-- The profile shown is the one under the beam, or else the latest, dimmed. A crate's profiles share one scale, on which the tallest bar fills the room. Bars are rounded up, so a ray that crossed anything has one.
+- The profile shown is the one under the beam, or else the latest, dimmed. With NO_COLOR nothing is dimmed, and only the caption says which it is. A crate's profiles share one scale, on which the tallest bar fills the room. Bars are rounded up, so a ray that crossed anything has one.
 - The bars are in the order of their rays on the screen, from left to right, or from the top down when the rays are level.
 - The raw smear is scaled so that its densest cell is white. The sharpened picture has a fixed scale, on which a solid is white.
 - A terminal with fewer than 256 colors, or with NO_COLOR set, gets five shading characters. That picture is coarser, but every cell that the check counts as looking solid or empty still does.

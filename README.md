@@ -26,24 +26,26 @@ It needs a terminal of at least 80 by 24, and looks best with 256 colors.
 - **The score.** The item that's named is the one that was picked. Only the first guess counts, and a crate is scored once. The right name adds 100 and 25 for each unused scan, and a miss adds 0.
 - **The shift.** Only an open crate can be left. The next is dealt for the next level, sealed and unscanned, with two to four items in its lineup. After the eighth comes the report.
 
-These proofs start at the actions in src/app.stet, and are about calls that return. Which key does which action is only tested.
+These proofs start at the actions in src/app.stet, and are about calls that return. Of those actions, only scanning, opening the crate and moving on change the game. Which key does which action is only tested.
 
-A crate's answer is also a private field. package.stet lets only src/round.stet scan or open the crate, and keeps the modules that draw from scanning, naming or dealing on a copy of the game.
+A crate's answer is also a private field. package.stet lets only src/round.stet scan or open the crate, and keeps the modules that draw from scanning, naming or dealing on a copy of the game. src/view.stet is let off, since it handles the keys as well as choosing the screen.
 
 ## What's checked at run time
 Before each deal, the game searches for angles within the allowance that visibly separate every item in the lineup from every other, and draws another crate if it finds none. It's proved that:
 - no crate skips this check.
 - the check is exactly the rule in NOTES.md, with its patch of two by two and its three quarters of the disputed cells.
 - a player can take every one of those angles, and taken in the order listed, they give the sharpened picture that the check judged.
+- without colors, where two pixels share a character, a light one still looks solid and a dark one empty. That the check's shades get those tones is only tested.
 
-It's only tested that another order gives the same picture, and that a deal finishes. Of 4,000 deals, the slowest took a quarter of a second. Nothing checks that the rule's figures are what a person would call visible.
+It's only tested that another order gives the same picture, and that a deal finishes. Of 24,000 deals, the slowest took under a quarter of a second. Nothing checks that the rule's figures are what a person would call visible.
 
 ## What's only tested
 - That every cell's shadow falls on the rays that cover it, in every direction.
 - That the picture has streaks and ghosts, sharpens with more angles, and has the right scale, and that each shade is lighter than the one before.
-- That a player who matches silhouettes to the picture, at the checked angles, finds the answer.
+- That a player who matches silhouettes to the picture, at the checked angles, finds the answer, and that without colors three quarters of the disputed cells still look right.
 - The items' shapes, which the claims take as given, and that scrap keeps clear of them.
-- What the screen shows. For all eight crates of a shift, at four sizes, the tests read back the picture, the profile's bars, each silhouette with its label, and the opened crate with its packing and marks. They compare the screens without colors to those with them, character for character.
+- What the screen shows. For all eight crates of a shift, at four sizes, the tests read back the picture, the profile's bars and their order, each silhouette with its label, and the opened crate with its packing and marks. They compare the screens without colors to those with them, character for character.
+- That without colors, the opened crate's item, marks, scrap and straw each have their own character.
 - That at each of the eight crates, games with different answers and the same scans look the same after every key, until the crate is opened.
 - The keys, the report, and that a seed deals the same crates however they're played.
 
