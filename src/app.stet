@@ -2,11 +2,15 @@
 import ./beam { Position }
 import ./grid
 import ./picture { Picture }
+import ./rivals
 import ./round { ScanOutcome }
 import ./scan
 import ./shift { Shift }
 
 pub type Page = crate | help | report
+
+// What came of asking for a scan, or why the light table stayed shut.
+pub type Notice = scan(ScanOutcome) | no_pick
 
 // A new scan is wiped across the picture a few rays at a time. `before` is what it's replacing.
 data Sweep { before: Picture, direction: beam.Direction, rays_done: Int = 0 }
@@ -21,12 +25,22 @@ pub type App {
   pub readonly is_filter_on: Bool = true,
   // The position in the lineup that Enter would name.
   pub readonly choice: Size? = none,
-  // What came of the last key, if that asked for a scan.
-  pub readonly last_scan: ScanOutcome? = none,
+  // The position that the pick is compared with. The light table is open while there's one.
+  pub readonly rival: Size? = none,
+  // What came of the last key, if there's something to tell.
+  pub readonly notice: Notice? = none,
   sweep: Sweep? = none,
 }
   // Enter never names something that isn't in the lineup.
   claim if @choice is some(choice) { choice < @shift.round.lineup().size }
+
+  // The light table is only open on a sealed crate, and compares the pick with another candidate.
+  claim if @rival is some(rival) {
+    @shift.round.guess is none
+      and rival < @shift.round.lineup().size
+      and @choice is some(choice)
+      and choice != rival
+  }
 
 pub fn App.new(seed: u32) -> App {
   claim last Shift.new(from) returned started and from == seed and identical(started, result.shift)
@@ -44,7 +58,7 @@ pub fn App.swing(edit self, steps: i8) {
 
   @position = beam.swing(@position, steps)
   @is_aiming = true
-  @last_scan = none
+  @notice = none
 }
 
 pub fn App.stop_aiming(edit self) {
@@ -67,9 +81,9 @@ pub fn App.take_scan(edit self) {
   claim @shift.round.dealt() == was.dealt() and @shift.log == (old @shift).log
 
   (before, direction) = (@picture(), beam.direction(@position))
-  @last_scan = @shift.take_scan(direction)
+  @notice = :scan(@shift.take_scan(direction))
   @is_aiming = false
-  if @last_scan == :taken { @sweep = Sweep { before, direction } }
+  if @notice == :scan(:taken) { @sweep = Sweep { before, direction } }
 }
 
 pub fn App.is_sweeping(self) -> Bool { @sweep is not none }
@@ -91,15 +105,49 @@ pub fn App.rays_shown(self, direction: beam.Direction) -> Int {
   }
 }
 
-// A number that isn't in the lineup is ignored.
+// A number that isn't in the lineup is ignored. Picking the rival swaps the two.
 pub fn App.choose(edit self, choice: Size) {
   claim @choice == if choice < @shift.round.lineup().size { choice } else { old @choice }
+  claim @rival == if old @rival == choice { old @choice } else { old @rival }
   claim identical(@shift, old @shift)
 
   if choice >= @shift.round.lineup().size { return }
 
+  if @rival == choice { @rival = @choice }
   @choice = choice
-  @last_scan = none
+  @notice = none
+}
+
+// Whether nothing has changed but the light table and the message. So the power, the picture, the
+// score, the beam and the pick are as they were.
+spec fn App.has_only_compared_since(self, before: App) -> Bool {
+  identical(self, App { ..before, rival: @rival, notice: @notice })
+}
+
+pub fn App.open_table(edit self) {
+  require not @is_open()
+
+  claim @has_only_compared_since(old self)
+  claim if @choice is some(pick) {
+    @rival == rivals.next(@shift.round.lineup().size, pick, pick)
+  } else {
+    @rival is none
+  }
+
+  pick = @choice else {
+    @notice = :no_pick
+    return
+  }
+
+  @rival = rivals.next(@shift.round.lineup().size, pick, pick)
+  @notice = none
+}
+
+pub fn App.close_table(edit self) {
+  claim @has_only_compared_since(old self) and @rival is none
+
+  @rival = none
+  @notice = none
 }
 
 pub fn App.open_crate(edit self) {
@@ -112,6 +160,7 @@ pub fn App.open_crate(edit self) {
   claim @shift.score() - (old @shift).score() == @shift.round.points() - (old @shift).round.points()
 
   choice = @choice else return
+  @rival = none
   @shift.name(choice)
   @sweep = none
 }
@@ -127,6 +176,7 @@ pub fn App.move_on(edit self) {
     Int(@shift.level) == Int((old @shift).level) + 1
       and @page is :crate
       and @choice is none
+      and @rival is none
       and @shift.round.guess is none
       and @shift.round.scans.is_empty()
   }

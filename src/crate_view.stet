@@ -1,6 +1,6 @@
 // Draws the main screen, on which a crate is scanned and then opened.
 import extra/tui { Frame }
-import ./app { App }
+import ./app { App, Notice }
 import ./beam
 import ./items { Item }
 import ./layout { Layout }
@@ -9,18 +9,20 @@ import ./lineup_view
 import ./paint
 import ./round { Round, points_per_saved_scan }
 import ./scanner_view { Scanner }
+import ./table_view { LightTable }
 import ./truth_view
 
 pub fn draw(edit frame: Frame, layout: Layout, app: App) {
   round = app.shift.round
   draw_header(edit frame, layout, app)
-  scanner_view.draw(edit frame, layout, Scanner {
+  scanner = Scanner {
     picture: app.picture(),
     scanned: round.scans.map(taken => taken.direction),
     beam: if app.is_open() { none } else { app.position },
     is_aiming: app.is_aiming,
-  })
+  }
 
+  scanner_view.draw(edit frame, layout, scanner)
   draw_profile(edit frame, layout, app)
 
   if (round.truth(), round.guess) is (some(truth), some(guess)) {
@@ -28,10 +30,18 @@ pub fn draw(edit frame: Frame, layout: Layout, app: App) {
     truth_view.draw(edit frame, layout, truth, answer, named)
     keys = if app.shift.level.next() is none { "n end the shift" } else { "n next crate" }
     draw_footer(edit frame, layout, verdict(round, named), keys)
+  } else if (app.choice, app.rival) is (some(pick), some(rival)) {
+    table_view.draw(edit frame, layout, LightTable {
+      lineup: copy round.lineup(),
+      pick,
+      rival,
+      picture: if round.scans.is_empty() { none } else { scanner.picture },
+    })
+
+    draw_footer(edit frame, layout, advice(app), sealed_keys(round, "c lineup"))
   } else {
     lineup_view.draw(edit frame, layout, round.lineup(), app.choice)
-    keys = "arrows swing  Space scan  1-{round.lineup().size} pick  Enter open"
-    draw_footer(edit frame, layout, advice(app), keys)
+    draw_footer(edit frame, layout, advice(app), sealed_keys(round, "c compare"))
   }
 }
 
@@ -46,6 +56,10 @@ pub fn keeps_the_secret(blank: Frame, layout: Layout, a: App, b: App) -> ProofOn
   draw(edit one, layout, a)
   draw(edit other, layout, b)
   proof_only(identical(one, other))
+}
+
+fn sealed_keys(round: Round, table_key: Str) -> Text {
+  "←→ swing  Space scan  1-{round.lineup().size} pick  {table_key}  Enter open"
 }
 
 fn draw_footer(edit frame: Frame, layout: Layout, message: Str, keys: Str) {
@@ -84,13 +98,16 @@ fn draw_profile(edit frame: Frame, layout: Layout, app: App) {
   paint.centered(edit frame, layout.profile, layout.profile.bottom(), caption, paint.muted)
 }
 
+table refusal(notice: Notice) -> Str? {
+  :scan(:repeated)     => "Those rays are already scanned, so no power was used."
+  :scan(:out_of_power) => "There's no power for another scan. Pick by number."
+  :scan(_)             => none
+  :no_pick             => "Pick by number first, and then press c to compare."
+}
+
 fn advice(app: App) -> Text {
   round = app.shift.round
-  if app.last_scan == :repeated {
-    return "Those rays are already scanned, so no power was used."
-  }
-
-  if app.last_scan == :out_of_power { return "There's no power for another scan. Pick by number." }
+  if app.notice is some(notice) and refusal(notice) is some(message) { return message }
 
   stake = round.points_at_stake()
   if app.choice is some(choice) {

@@ -2,6 +2,7 @@
 import extra/term_ui as ui
 import extra/tui { Frame }
 import ./app { App }
+import ./readback
 import ./sealed { Truth }
 import ./view
 
@@ -9,6 +10,7 @@ pub const right = "\x1b[C"
 pub const left = "\x1b[D"
 pub const up = "\x1b[A"
 pub const down = "\x1b[B"
+pub const escape = "\x1b"
 
 // The smallest screen, and one for each of the next three zooms. Some are odd, and one is tall.
 pub const sizes: List<(Int, Int)> = [(80, 24), (121, 37), (160, 61), (203, 57)]
@@ -52,6 +54,9 @@ pub fn Game.settle(edit self) -> Frame {
   frame
 }
 
+// Returns the numbers of the pick and the rival, if the screen shows the light table.
+pub fn Game.compared(edit self) -> (Int, Int)? { readback.read(@render()).compared() }
+
 // Opens a copy of the crate.
 pub fn Game.peek(self) -> Truth {
   var round = copy @app.shift.round
@@ -74,4 +79,11 @@ pub fn every_crate(seed: u32) -> List<Game> {
   }
 
   games
+}
+
+// Returns a game of seed 7 at this crate, having named the first item at each earlier one.
+pub fn at_crate(number: Size) -> Game {
+  var game = start(7)
+  expect game.press("1\rn".repeat(number - 1)).contains("Crate {number} of 8")
+  game
 }

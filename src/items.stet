@@ -41,6 +41,13 @@ pub fn Item.fills(self, cell: Cell) -> Bool {
   @covers(cell % grid.side - margin, cell / grid.side - margin)
 }
 
+// Returns the crate's cell that's at this column and row of an item's square.
+pub fn cell_in_crate(x: Int, y: Int) -> Cell {
+  require 0 <= x < side and 0 <= y < side
+
+  (y + margin) * grid.side + x + margin
+}
+
 // Returns what a crate holds once the item is put in it, among this packing.
 pub fn Item.packed_in(self, packing: Contents) -> Contents {
   claim every cell in 0..grid.cell_count {

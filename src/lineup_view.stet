@@ -8,10 +8,8 @@ const silhouette = Ink(250, 4)
 
 pub fn draw(edit frame: Frame, layout: Layout, lineup: [Item], choice: Size?) {
   (zoom, room) = (layout.zoom, layout.beside)
-  (width, height) = (zoom.pixels(items.side), zoom.rows(items.side))
   for at, item in lineup {
-    // A slot has a silhouette in its middle, and a label below that. A spare row goes between the
-    // slots, so that a label isn't taken for the next silhouette's.
+    // A spare row goes between the slots, so that a label isn't taken for the next silhouette's.
     slot_rows = room.rows / lineup.size.ceil_div(2)
     slot = Area {
       left: room.left + at % 2 * (room.columns / 2),
@@ -20,26 +18,37 @@ pub fn draw(edit frame: Frame, layout: Layout, lineup: [Item], choice: Size?) {
       rows: slot_rows,
     }
 
-    area = Area {
-      left: slot.left + (slot.columns - width) / 2,
-      top: slot.top + (slot.rows - height - 1) / 2,
-      columns: width,
-      rows: height,
-    }
-
     is_chosen = choice == at
     ink = if is_chosen { paint.accent } else { silhouette }
-    paint.pixels(edit frame, area, layout.has_colors, (x, y) => {
+    draw_slot(edit frame, layout, slot, caption(at, item, is_chosen), ink, (x, y) => {
       if item.covers(zoom.cell(x), zoom.cell(y)) { ink } else { paint.backdrop }
     })
-
-    label = "[{at + 1}] {item.name()}"
-    paint.centered(
-      edit frame,
-      slot,
-      area.bottom(),
-      if is_chosen { "> {label} <" } else { label },
-      ink,
-    )
   }
+}
+
+pub fn caption(at: Size, item: Item, is_chosen: Bool) -> Text {
+  label = "[{at + 1}] {item.name()}"
+  if is_chosen { "> {label} <" } else { label }
+}
+
+// Draws a silhouette in the middle of the slot, and a label below that. `ink_at` gets a pixel's
+// column and row in the silhouette's square.
+pub fn draw_slot(
+  edit frame: Frame,
+  layout: Layout,
+  slot: Area,
+  label: Str,
+  label_ink: Ink,
+  ink_at: fn(Int, Int) -> Ink,
+) {
+  (width, height) = (layout.zoom.pixels(items.side), layout.zoom.rows(items.side))
+  area = Area {
+    left: slot.left + (slot.columns - width) / 2,
+    top: slot.top + (slot.rows - height - 1) / 2,
+    columns: width,
+    rows: height,
+  }
+
+  paint.pixels(edit frame, area, layout.has_colors, ink_at)
+  paint.centered(edit frame, slot, area.bottom(), label, label_ink)
 }

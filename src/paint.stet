@@ -54,6 +54,12 @@ pub fn pixels(edit frame: Frame, area: Area, has_colors: Bool, ink_at: fn(Int, I
   }
 }
 
+// Draws a sample of an ink, two columns wide, and says what it means.
+pub fn legend(edit frame: Frame, left: Int, row: Int, has_colors: Bool, ink: Ink, meaning: Str) {
+  pixels(edit frame, Area { left, top: row, columns: 2, rows: 1 }, has_colors, (_, _) => ink)
+  text(edit frame, left + 3, row, meaning)
+}
+
 // A pixel's symbol fills the character, unless that would hide a lighter pixel.
 fn symbol(upper: Ink, lower: Ink) -> Char? {
   if upper.tone > lower.tone { return upper.symbol }

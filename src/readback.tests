@@ -34,6 +34,17 @@ pub fn Screen.find(self, text: Str) -> (Int, Int)? {
   none
 }
 
+// Returns the numbers of the pick and the rival, if the light table is showing. It's known by its
+// legend, which has the two labels above it.
+pub fn Screen.compared(self) -> (Int, Int)? {
+  (_, row) = try @find("in both")
+  (labels, middle) = (@glyphs[row - 1], @columns() / 2)
+  numbered = List.filled_by(@columns() - middle, x => middle + x).filter(x => labels[x] == '[')
+  [pick, rival] = numbered else panic("the table has two labels")
+  expect labels[pick - 2] == '>' and labels[rival - 2] == ' '
+  (Int(labels[pick + 1]) - '0', Int(labels[rival + 1]) - '0')
+}
+
 // The picture is in the left half of the screen, and the opened crate is in the right.
 pub type Half = left | right
 
@@ -89,6 +100,10 @@ pub fn Screen.bar_height(self, column: Int, bottom_row: Int) -> Int {
     eighths
   }
 }
+
+// The character for two pixels without colors or symbols, by the upper one's tone and then the
+// lower one's.
+pub const shadings = [" ░░▄▄", "░░░▄▄", "░░▒▓▓", "▀▀▓▓█", "▀▀▓██"]
 
 pub type Look = solid | empty | unclear
 

@@ -54,11 +54,5 @@ pub fn draw(edit frame: Frame, layout: Layout, truth: Truth, answer: Item, named
 
 fn draw_legend(edit frame: Frame, layout: Layout, row: Int, ink: Ink, meaning: Str) {
   left = layout.beside.left + (layout.beside.columns - meaning.size - 3) / 2
-  paint.pixels(
-    edit frame,
-    Area { left, top: row, columns: 2, rows: 1 },
-    layout.has_colors,
-    (_, _) => ink,
-  )
-  paint.text(edit frame, left + 3, row, meaning)
+  paint.legend(edit frame, left, row, layout.has_colors, ink, meaning)
 }

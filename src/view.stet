@@ -55,11 +55,22 @@ fn handle_sealed_crate(edit app: App) {
     if ui.is_pressed(:char(digit)) { app.choose(at) }
   }
 
+  handle_light_table(edit app)
+
   if app.is_sweeping() and ui.every("sweep", sweep_step) { app.advance_sweep() }
 
   // The timer is named after the position, so each swing starts it again.
   hides_picture = app.is_aiming and not app.shift.round.scans.is_empty()
   if hides_picture and ui.after("aim {app.position}", aiming_time) { app.stop_aiming() }
+}
+
+fn handle_light_table(edit app: App) {
+  if app.rival is none {
+    if ui.is_pressed(:char('c')) { app.open_table() }
+    return
+  }
+
+  if ui.is_pressed(:char('c')) or ui.is_pressed(:escape) { app.close_table() }
 }
 
 fn draw(edit frame: Frame, layout: layout.Layout, app: App) {

@@ -277,14 +277,11 @@ table symbol_of(color: u8) -> Char? {
   else              => none
 }
 
-// The character for two other pixels, by the upper one's tone and then the lower one's.
-const shadings = [" ░░▄▄", "░░░▄▄", "░░▒▓▓", "▀▀▓▓█", "▀▀▓██"]
-
 // The other tests read the colored screen back cell for cell, so this carries them over.
 fn expect_same_without_colors(game: Game, size: (Int, Int)) {
   var colored = game.moved_to(size), plain = game.moved_to(size, has_colors: false)
   (screen, shaded) = (readback.read(colored.render()), readback.read(plain.render()))
-  glyphs = shadings.map(line => line.char_list())
+  glyphs = readback.shadings.map(line => line.char_list())
   for row, line in screen.glyphs {
     expect shaded.glyphs[row] == List.filled_by(line.size, x => {
       (some(upper), some(lower)) =

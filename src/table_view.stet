@@ -1,0 +1,68 @@
+// Draws the light table, on which the pick and a rival are compared.
+import extra/tui { Frame }
+import ./items { Item }
+import ./layout { Layout }
+import ./lineup_view
+import ./paint { Area, Ink }
+import ./picture { Picture }
+import ./scanner_view
+
+// The picture has no gray, so this can't be taken for one of its shades.
+const shared_ink = Ink(245, 4, '#')
+const highlight = Ink(208, 4)
+
+// All that the table is told. The lineup and the scanner already show each part of it.
+pub data LightTable {
+  lineup: List<Item>,
+  pick: Size,
+  rival: Size,
+  picture: Picture?,  // There's none before the first scan.
+}
+
+// The rows below the silhouettes, which have the labels and a legend.
+const text_rows = 2
+
+pub fn draw(edit frame: Frame, layout: Layout, light_table: LightTable) {
+  (room, height) = (layout.beside, layout.zoom.rows(items.side))
+  pair = Area { ..room, top: room.top + (room.rows - height - text_rows) / 2, rows: height + 1 }
+  draw_pair(edit frame, layout, pair, light_table)
+  draw_legend(edit frame, layout, pair.bottom(), light_table.picture is not none)
+}
+
+fn draw_pair(edit frame: Frame, layout: Layout, area: Area, light_table: LightTable) {
+  LightTable { lineup, pick, rival, picture } = light_table
+  for side, (at, other) in [(pick, rival), (rival, pick)] {
+    slot = Area { ..area, left: area.left + side * (area.columns / 2), columns: area.columns / 2 }
+    (item, is_pick) = (lineup[at], at == pick)
+    caption = lineup_view.caption(at, item, is_pick)
+    caption_ink = if is_pick { paint.accent } else { paint.normal }
+    lineup_view.draw_slot(edit frame, layout, slot, caption, caption_ink, (x, y) => {
+      (column, row) = (layout.zoom.cell(x), layout.zoom.cell(y))
+      if not item.covers(column, row) { return paint.backdrop }
+      if not lineup[other].covers(column, row) { return unshared_ink(column, row, picture) }
+
+      // Without colors, a shared pixel gives way to an unshared one in the same character.
+      beside = layout.zoom.cell(if y % 2 == 0 { y + 1 } else { y - 1 })
+      is_beside_unshared = item.covers(column, beside) and not lineup[other].covers(column, beside)
+      if is_beside_unshared and not layout.has_colors {
+        unshared_ink(column, beside, picture)
+      } else {
+        shared_ink
+      }
+    })
+  }
+}
+
+fn unshared_ink(column: Int, row: Int, picture: Picture?) -> Ink {
+  shades = picture else return highlight
+  scanner_view.shades[shades[items.cell_in_crate(column, row)]]
+}
+
+fn draw_legend(edit frame: Frame, layout: Layout, row: Int, has_picture: Bool) {
+  (shared, unshared) = ("in both", if has_picture { "one only, as pictured" } else { "one only" })
+  left = layout.beside.left + (layout.beside.columns - shared.size - unshared.size - 9) / 2
+  paint.legend(edit frame, left, row, layout.has_colors, shared_ink, shared)
+
+  ink = if has_picture { scanner_view.shades[8] } else { highlight }
+  paint.legend(edit frame, left + shared.size + 6, row, layout.has_colors, ink, unshared)
+}

@@ -1,0 +1,183 @@
+import ./game { Game, at_crate, escape, every_crate, right, sizes, up }
+import ./readback { Screen }
+
+type Part = outside | shared | unshared
+
+// A pixel of a silhouette on the table, and the color that it should have.
+data Pixel { part: Part, color: u8 }
+
+// Works out one silhouette's rows from what would be in the crate. `colors` has a color for each
+// of the crate's cells, for where only this item is.
+fn expected_pixels(item: Item, other: Item, colors: [u8], crate_side: Int) -> List<List<Pixel>> {
+  width = 18 * crate_side / 28
+  List.filled_by(width, y => List.filled_by(width, x => {
+    cell = (5 + y * 28 / crate_side) * 28 + 5 + x * 28 / crate_side
+    match (item.fills(cell), other.fills(cell)) {
+      (false, _) => Pixel { part: :outside, color: 233 }
+      (true, true) => Pixel { part: :shared, color: 245 }
+      (true, false) => Pixel { part: :unshared, color: colors[cell] }
+    }
+  }))
+}
+
+// Expects these pixels right on the label, and centered to within a column. Returns their corner.
+fn expect_over(screen: Screen, label: Str, pixels: [List<Pixel>]) -> (Int, Int) {
+  (column, row) = screen.find(label) else panic("there's no label like {label}")
+  (centered, top) = (column + (label.size - pixels.size) / 2, 2 * (row - pixels.size.ceil_div(2)))
+  for left in centered - 1..=min(centered + 1, screen.columns() - pixels.size) {
+    is_match = every y in 0..pixels.size {
+      every x in 0..pixels.size { screen.pixel(left + x, top + y) == pixels[y][x].color }
+    }
+
+    if is_match { return (left, top) }
+  }
+
+  panic("the silhouette over {label} is wrong")
+}
+
+// Returns the color of each cell of the picture, as it is on the screen.
+fn picture_colors(screen: Screen) -> List<u8> {
+  crate = screen.find_crate(:left)
+  List.filled_by(784, cell => {
+    (x, y) = ((cell % 28 * crate.side).ceil_div(28), (cell / 28 * crate.side).ceil_div(28))
+    screen.pixel(crate.left + x, crate.top + y) else panic("the picture has no text")
+  })
+}
+
+const highlighted = List.filled(784, u8(208))
+
+// Returns the character that a terminal without colors should show for these two pixels.
+fn expected_glyph(upper: Pixel, lower: Pixel) -> Char {
+  tone = [upper, lower].map(pixel => {
+    if pixel.color == 208 { return 4 }
+    scanner_view.shades.first_where(ink => ink.color == pixel.color)?.tone else 0
+  })
+
+  (over, under) = match (upper.part, lower.part) {
+    (:shared, :unshared) => (tone[1], tone[1])
+    (:unshared, :shared) => (tone[0], tone[0])
+    (:shared, _) | (_, :shared) => return '#'
+    else => (tone[0], tone[1])
+  }
+
+  readback.shadings[over].char_list()[under]
+}
+
+// Expects the table to show these two, by their numbers, both with colors and without. Returns the
+// colors of each one's unshared pixels.
+fn expect_pair(edit game: Game, pick: Int, rival: Int, colors: [u8]) -> List<List<u8>> {
+  game.has_colors = false
+  plain = readback.read(game.render())
+  game.has_colors = true
+  screen = readback.read(game.render())
+  expect screen.compared() == (pick, rival) and plain.compared() == (pick, rival)
+
+  (lineup, crate_side) = (game.app.shift.round.lineup(), screen.find_crate(:left).side)
+  [(pick, rival), (rival, pick)].map(((number, other)) => {
+    pixels = expected_pixels(lineup[number - 1], lineup[other - 1], colors, crate_side)
+    (left, top) = expect_over(screen, "[{number}] {lineup[number - 1].name()}", pixels)
+    for y in 0..pixels.size by 2 {
+      for x, upper in pixels[y] {
+        lower = if y + 1 < pixels.size {
+          pixels[y + 1][x]
+        } else {
+          Pixel { part: :outside, color: 233 }
+        }
+
+        expect plain.glyphs[(top + y) / 2][left + x] == expected_glyph(upper, lower)
+      }
+    }
+
+    pixels.flat_map(row => row.filter(pixel => pixel.part is :unshared).map(pixel => pixel.color))
+  })
+}
+
+test "c needs a pick, and then highlights where a kettle and an anchor differ" {
+  var game = at_crate(1)
+  refused = game.press("c")
+  expect refused.contains("Pick by number first") and refused.contains("[2] anchor Mk 3")
+  expect game.compared() is none
+
+  expect not game.press("1c").contains("Pick by number first")
+  expect expect_pair(edit game, 1, 2, highlighted).map(cells => cells.size) == [118, 48]
+}
+
+test "c or Escape brings the lineup back" {
+  var game = at_crate(4)
+  _ = game.press("3")
+  lineup = game.render().runs()
+  _ = game.press("c")
+  expect game.compared() == (3, 4)
+  _ = game.press(each("c", escape))
+  expect game.render().runs() == lineup
+}
+
+test "a number keeps the rival, and picking the rival swaps the two" {
+  var game = at_crate(4)
+  for (keys, pair) in [("3c", (3, 4)), ("4", (4, 3)), ("1", (1, 3)), ("1", (1, 3))] {
+    _ = game.press(keys)
+    _ = expect_pair(edit game, pair.0, pair.1, highlighted)
+  }
+}
+
+fn shade_of(color: u8) -> Int {
+  scanner_view.shades.find_where(ink => ink.color == color) else panic("it isn't a shade")
+}
+
+test "after a scan, the real key's teeth are the brighter ones, and Enter names the pick" {
+  var game = at_crate(4), without_table = at_crate(4)
+  _ = game.press("3c ")
+  sharpened = picture_colors(readback.read(game.settle()))
+  [decoy, real] = expect_pair(edit game, 3, 4, sharpened) else panic("there are two")
+  expect decoy.size == 8 and real.size == 8
+  expect real.all(bright => decoy.all(dark => shade_of(bright) > shade_of(dark)))
+
+  expect game.press("f").contains("raw smear")
+  raw = picture_colors(readback.read(game.render()))
+  expect expect_pair(edit game, 3, 4, raw) != [decoy, real]
+
+  expect game.press("4\r").contains("Right! 200 points")
+  _ = without_table.press("3 f4\r")
+  expect game.render().runs() == without_table.render().runs()
+  _ = game.press("c")
+  expect game.render().runs() == without_table.render().runs()
+}
+
+test "unshared cells keep pace with a scan's wipe, and never show the aiming rays" {
+  var game = at_crate(1)
+  _ = game.press("1c ")
+  halfway = picture_colors(readback.read(game.wait(200ms)))
+  _ = expect_pair(edit game, 1, 2, halfway)
+  whole = picture_colors(readback.read(game.settle()))
+
+  _ = game.press(right)
+  expect halfway != whole and picture_colors(readback.read(game.render())) != whole
+  _ = expect_pair(edit game, 1, 2, whole)
+}
+
+test "at every crate and zoom, the table shows the pair at the picture's scale, in its shades" {
+  set_time_limit(120s)
+  size = each(sizes)
+  for at, dealt in every_crate(3) {
+    var game = dealt.moved_to(size)
+    count = game.app.shift.round.lineup().size
+    (pick, rival) = (at % count + 1, (at + 1) % count + 1)
+    _ = game.press("{pick}c")
+    _ = expect_pair(edit game, pick, rival, highlighted)
+    _ = game.press("{right} {up} ")
+    _ = expect_pair(edit game, pick, rival, picture_colors(readback.read(game.settle())))
+  }
+}
+
+test "shared cells and highlighted ones look like none of the picture's shades" {
+  ink = each(shared_ink, highlight)
+  expect scanner_view.shades.all(shade => shade.color != ink.color)
+}
+
+test "the line of keys is whole on the smallest screen" {
+  var game = at_crate(4)
+  for (keys, table_key) in [("1", "c compare"), ("c", "c lineup")] {
+    expect game.press(keys).lines()[23].trim()
+      == "←→ swing  Space scan  1-4 pick  {table_key}  Enter open  f filter  ? help  q quit"
+  }
+}
