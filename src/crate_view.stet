@@ -36,6 +36,8 @@ pub fn draw(edit frame: Frame, layout: Layout, app: App) {
       pick,
       rival,
       picture: if round.scans.is_empty() { none } else { scanner.picture },
+      scanned: scanner.scanned,
+      beam: beam.direction(app.position),
     })
 
     draw_footer(edit frame, layout, advice(app), sealed_keys(round, "c lineup"))

@@ -57,6 +57,8 @@ pub fn Game.settle(edit self) -> Frame {
 // Returns the numbers of the pick and the rival, if the screen shows the light table.
 pub fn Game.compared(edit self) -> (Int, Int)? { readback.read(@render()).compared() }
 
+pub fn Game.ratings(edit self) -> List<readback.Rating> { readback.read(@render()).ratings() }
+
 // Opens a copy of the crate.
 pub fn Game.peek(self) -> Truth {
   var round = copy @app.shift.round

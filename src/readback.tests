@@ -45,6 +45,39 @@ pub fn Screen.compared(self) -> (Int, Int)? {
   (Int(labels[pick + 1]) - '0', Int(labels[rival + 1]) - '0')
 }
 
+// A line of the light table's ratings. The bar's length is in eighths of a column.
+pub data Rating { percent: Int, bar: Int, is_beam: Bool, is_scanned: Bool }
+
+// Returns the rating that's listed for each direction, from 0° up.
+pub fn Screen.ratings(self) -> List<Rating> {
+  (_, heading_row) = @find("How well each direction") else panic("there are no ratings")
+  right_half = Screen {
+    glyphs: @glyphs[heading_row..].map(line => copy line[line.size / 2..] + [' ']),
+    styles: [],
+  }
+
+  List.filled_by(12, direction => {
+    angle = "{15 * direction}° ".pad_start(5)
+    (column, row) = right_half.find(angle) else panic("{angle} isn't listed")
+    line = right_half.glyphs[row]
+    number = line[column + 5..column + 9]
+      .map(glyph => "{glyph}")
+      .join("")
+      .trim()
+      .strip_suffix("%")
+      ?.to_int()
+    var bar = 0
+    for glyph in line[column + 10..] { bar += 1 + ("▏▎▍▌▋▊▉█".char_list().find(glyph) else break) }
+
+    Rating {
+      percent: number else panic("{angle} has no percentage"),
+      bar,
+      is_beam: line[column - 2] == '>',
+      is_scanned: line[column - 1] == '*',
+    }
+  })
+}
+
 // The picture is in the left half of the screen, and the opened crate is in the right.
 pub type Half = left | right
 

@@ -1,10 +1,12 @@
 // Draws the light table, on which the pick and a rival are compared.
 import extra/tui { Frame }
+import ./beam { Direction }
 import ./items { Item }
 import ./layout { Layout }
 import ./lineup_view
 import ./paint { Area, Ink }
 import ./picture { Picture }
+import ./ratings
 import ./scanner_view
 
 // The picture has no gray, so this can't be taken for one of its shades.
@@ -17,20 +19,33 @@ pub data LightTable {
   pick: Size,
   rival: Size,
   picture: Picture?,  // There's none before the first scan.
+  scanned: List<Direction>,
+  beam: Direction,
 }
 
-// The rows below the silhouettes, which have the labels and a legend.
-const text_rows = 2
+// The ratings are listed in two columns.
+const ratings_per_column = beam.direction_count / 2
+
+// The rows that don't grow with the zoom: the labels, their legend, a gap, and the ratings' heading
+// and legend.
+const text_rows = 5
 
 pub fn draw(edit frame: Frame, layout: Layout, light_table: LightTable) {
   (room, height) = (layout.beside, layout.zoom.rows(items.side))
-  pair = Area { ..room, top: room.top + (room.rows - height - text_rows) / 2, rows: height + 1 }
+  ratings_rows = ratings_per_column * (layout.zoom.half_pixels / 2)
+  spare_rows = room.rows - height - ratings_rows - text_rows
+  pair = Area { ..room, top: room.top + spare_rows / 2, rows: height + 1 }
   draw_pair(edit frame, layout, pair, light_table)
   draw_legend(edit frame, layout, pair.bottom(), light_table.picture is not none)
+
+  list = Area { ..room, top: pair.bottom() + 3, rows: ratings_rows }
+  paint.centered(edit frame, room, list.top - 1, "How well each direction parts them")
+  draw_ratings(edit frame, list, light_table)
+  paint.centered(edit frame, room, list.bottom(), "> beam  * scanned", paint.muted)
 }
 
 fn draw_pair(edit frame: Frame, layout: Layout, area: Area, light_table: LightTable) {
-  LightTable { lineup, pick, rival, picture } = light_table
+  LightTable { lineup, pick, rival, picture, scanned: _, beam: _ } = light_table
   for side, (at, other) in [(pick, rival), (rival, pick)] {
     slot = Area { ..area, left: area.left + side * (area.columns / 2), columns: area.columns / 2 }
     (item, is_pick) = (lineup[at], at == pick)
@@ -65,4 +80,22 @@ fn draw_legend(edit frame: Frame, layout: Layout, row: Int, has_picture: Bool) {
 
   ink = if has_picture { scanner_view.shades[8] } else { highlight }
   paint.legend(edit frame, left + shared.size + 6, row, layout.has_colors, ink, unshared)
+}
+
+fn draw_ratings(edit frame: Frame, area: Area, light_table: LightTable) {
+  (pick, rival) = (light_table.lineup[light_table.pick], light_table.lineup[light_table.rival])
+  (width, height) = (area.columns / 2, area.rows / ratings_per_column)
+  for direction in 0..beam.direction_count {
+    rating = ratings.rate(pick, rival, direction)
+    (is_beam, is_scanned) = (direction == light_table.beam, light_table.scanned.has(direction))
+    marks = (if is_beam { ">" } else { " " }) + (if is_scanned { "*" } else { " " })
+    label = " {marks}" + "{beam.degrees(direction)}°".pad_start(4) + "{rating}% ".pad_start(6)
+
+    // The bar is rounded up, so that only a blind direction has none.
+    bar = paint.level_bar((rating * 8 * (width - tui.display_width(label))).ceil_div(100))
+    left = area.left + direction / ratings_per_column * width
+    row = area.top + direction % ratings_per_column * height + height / 2
+    ink = if is_beam { paint.accent } else if is_scanned { paint.muted } else { paint.normal }
+    paint.text(edit frame, left, row, label + bar, ink)
+  }
 }

@@ -174,6 +174,64 @@ test "shared cells and highlighted ones look like none of the picture's shades" 
   expect scanner_view.shades.all(shade => shade.color != ink.color)
 }
 
+fn at_0_and_90(edit game: Game) -> (Int, Int) {
+  listed = game.ratings()
+  (listed[0].percent, listed[6].percent)
+}
+
+// Returns the angles that have the beam's mark, and those that are marked as scanned.
+fn marked_angles(edit game: Game) -> (List<Int>, List<Int>) {
+  (listed, angles) = (game.ratings(), List.filled_by(12, direction => 15 * direction))
+  (
+    angles.filter(angle => listed[angle / 15].is_beam),
+    angles.filter(angle => listed[angle / 15].is_scanned),
+  )
+}
+
+test "the ratings are the pair's, whichever of them is the pick" {
+  var kettle = at_crate(1), keys = at_crate(4)
+  _ = kettle.press("1c")
+  expect at_0_and_90(edit kettle) == (64, 76)
+
+  _ = keys.press("3c")
+  listed = keys.ratings()
+  expect at_0_and_90(edit keys) == (100, 0)
+  _ = keys.press("4")
+  expect keys.compared() == (4, 3) and keys.ratings() == listed
+}
+
+test "a direction that's rated 0 is scanned and marked like any other" {
+  var game = at_crate(4)
+  game.has_colors = each(true, false)
+  _ = game.press("1c")
+  expect game.compared() == (1, 2) and at_0_and_90(edit game) == (16, 0)
+  expect marked_angles(edit game) == ([0], [])
+  percents = game.ratings().map(rating => rating.percent)
+
+  expect game.press("{up} ").contains("Power ■ ■ ■ ■ ·")
+  expect marked_angles(edit game) == ([90], [90])
+  expect game.ratings().map(rating => rating.percent) == percents
+
+  expect game.press(up).contains("Beam 180°") and marked_angles(edit game) == ([0], [90])
+  expect game.press(up).contains("Beam 270°") and marked_angles(edit game) == ([90], [90])
+  refused = game.press(" ")
+  expect refused.contains("already scanned") and refused.contains("Power ■ ■ ■ ■ ·")
+}
+
+test "at every crate and zoom, each direction has its rating, and a bar that grows with the zoom" {
+  set_time_limit(120s)
+  (size, full_bar) = [(sizes[0], 7), (sizes[1], 17), (sizes[2], 27), (sizes[3], 37)][each(0..4)]
+  for dealt in every_crate(3) {
+    var game = dealt.moved_to(size)
+    _ = game.press("1c")
+    lineup = copy game.app.shift.round.lineup()
+    for direction, listed in game.ratings() {
+      expect listed.percent == ratings.rate(lineup[0], lineup[1], direction)
+      expect (listed.bar - 1) * 100 < listed.percent * 8 * full_bar <= listed.bar * 100
+    }
+  }
+}
+
 test "the line of keys is whole on the smallest screen" {
   var game = at_crate(4)
   for (keys, table_key) in [("1", "c compare"), ("c", "c lineup")] {
