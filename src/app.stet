@@ -150,6 +150,20 @@ pub fn App.close_table(edit self) {
   @notice = none
 }
 
+// Does nothing while the table is shut.
+pub fn App.next_rival(edit self) {
+  claim @has_only_compared_since(old self)
+  claim if (@choice, old @rival) is (some(pick), some(rival)) {
+    @rival == rivals.next(@shift.round.lineup().size, rival, pick)
+  } else {
+    identical(self, old self)
+  }
+
+  (some(pick), some(rival)) = (@choice, @rival) else return
+  @rival = rivals.next(@shift.round.lineup().size, rival, pick)
+  @notice = none
+}
+
 pub fn App.open_crate(edit self) {
   // What's named is what was picked. With no pick, the crate stays sealed.
   claim @shift.round.guess == ((old @shift).round.guess else old @choice)

@@ -26,9 +26,9 @@ pub data LightTable {
 // The ratings are listed in two columns.
 const ratings_per_column = beam.direction_count / 2
 
-// The rows that don't grow with the zoom: the labels, their legend, a gap, and the ratings' heading
-// and legend.
-const text_rows = 5
+// The rows that don't grow with the zoom: the labels, their legend, a gap, the ratings' heading and
+// legend, and the table's own keys.
+const text_rows = 6
 
 pub fn draw(edit frame: Frame, layout: Layout, light_table: LightTable) {
   (room, height) = (layout.beside, layout.zoom.rows(items.side))
@@ -42,6 +42,7 @@ pub fn draw(edit frame: Frame, layout: Layout, light_table: LightTable) {
   paint.centered(edit frame, room, list.top - 1, "How well each direction parts them")
   draw_ratings(edit frame, list, light_table)
   paint.centered(edit frame, room, list.bottom(), "> beam  * scanned", paint.muted)
+  paint.centered(edit frame, room, list.bottom() + 1, "Tab next rival", paint.muted)
 }
 
 fn draw_pair(edit frame: Frame, layout: Layout, area: Area, light_table: LightTable) {

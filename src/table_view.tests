@@ -112,12 +112,21 @@ test "c or Escape brings the lineup back" {
   expect game.render().runs() == lineup
 }
 
-test "a number keeps the rival, and picking the rival swaps the two" {
+test "Tab goes round the rivals, a number keeps the rival, and picking the rival swaps the two" {
   var game = at_crate(4)
-  for (keys, pair) in [("3c", (3, 4)), ("4", (4, 3)), ("1", (1, 3)), ("1", (1, 3))] {
+  tabs = [("3c", (3, 4)), ("\t", (3, 1)), ("\t", (3, 2)), ("\t", (3, 4))]
+  for (keys, pair) in tabs[..] + [("4", (4, 3)), ("1", (1, 3)), ("1", (1, 3))] {
     _ = game.press(keys)
     _ = expect_pair(edit game, pair.0, pair.1, highlighted)
   }
+}
+
+test "Tab keeps the only rival, and does nothing while the table is shut" {
+  var game = at_crate(1)
+  _ = game.press(each("c", "1", "1  ", "1c"))
+  before = game.render().runs()
+  _ = game.press("\t")
+  expect game.render().runs() == before
 }
 
 fn shade_of(color: u8) -> Int {

@@ -71,6 +71,7 @@ fn handle_light_table(edit app: App) {
   }
 
   if ui.is_pressed(:char('c')) or ui.is_pressed(:escape) { app.close_table() }
+  if ui.is_pressed(:tab) { app.next_rival() }
 }
 
 fn draw(edit frame: Frame, layout: layout.Layout, app: App) {
