@@ -10,7 +10,7 @@ import ./shift { Shift }
 pub type Page = crate | help | report
 
 // What came of asking for a scan, or why the light table stayed shut.
-pub type Notice = scan(ScanOutcome) | no_pick
+pub type Notice = scan(ScanOutcome) | no_pick | no_rival
 
 // A new scan is wiped across the picture a few rays at a time. `before` is what it's replacing.
 data Sweep { before: Picture, direction: beam.Direction, rays_done: Int = 0 }
@@ -27,6 +27,8 @@ pub type App {
   pub readonly choice: Size? = none,
   // The position that the pick is compared with. The light table is open while there's one.
   pub readonly rival: Size? = none,
+  // The positions that the player has struck out.
+  pub readonly struck: Set<Size> = Set(),
   // What came of the last key, if there's something to tell.
   pub readonly notice: Notice? = none,
   sweep: Sweep? = none,
@@ -41,6 +43,10 @@ pub type App {
       and @choice is some(choice)
       and choice != rival
   }
+
+  // Neither the pick nor its rival is ever struck out.
+  claim if @choice is some(choice) { not @struck.has(choice) }
+  claim if @rival is some(rival) { not @struck.has(rival) }
 
 pub fn App.new(seed: u32) -> App {
   claim last Shift.new(from) returned started and from == seed and identical(started, result.shift)
@@ -105,31 +111,37 @@ pub fn App.rays_shown(self, direction: beam.Direction) -> Int {
   }
 }
 
-// A number that isn't in the lineup is ignored. Picking the rival swaps the two.
+// A number that isn't in the lineup is ignored. Picking the rival swaps the two, and picking a
+// candidate that's struck out restores it.
 pub fn App.choose(edit self, choice: Size) {
   claim @choice == if choice < @shift.round.lineup().size { choice } else { old @choice }
   claim @rival == if old @rival == choice { old @choice } else { old @rival }
+  claim every at in 0..@shift.round.lineup().size {
+    @struck.has(at) == ((old @struck).has(at) and at != choice)
+  }
+
   claim identical(@shift, old @shift)
 
   if choice >= @shift.round.lineup().size { return }
 
   if @rival == choice { @rival = @choice }
   @choice = choice
+  _ = @struck.swap_remove(choice)
   @notice = none
 }
 
-// Whether nothing has changed but the light table and the message. So the power, the picture, the
-// score, the beam and the pick are as they were.
+// Whether nothing has changed but the rival, the strikes and the message. So the power, the
+// picture, the score, the beam and the pick are as they were.
 spec fn App.has_only_compared_since(self, before: App) -> Bool {
-  identical(self, App { ..before, rival: @rival, notice: @notice })
+  identical(self, App { ..before, rival: @rival, struck: @struck, notice: @notice })
 }
 
 pub fn App.open_table(edit self) {
   require not @is_open()
 
-  claim @has_only_compared_since(old self)
+  claim @has_only_compared_since(old self) and @struck == old @struck
   claim if @choice is some(pick) {
-    @rival == rivals.next(@shift.round.lineup().size, pick, pick)
+    @rival == rivals.next(@shift.round.lineup().size, pick, pick, @struck)
   } else {
     @rival is none
   }
@@ -139,12 +151,12 @@ pub fn App.open_table(edit self) {
     return
   }
 
-  @rival = rivals.next(@shift.round.lineup().size, pick, pick)
-  @notice = none
+  @rival = rivals.next(@shift.round.lineup().size, pick, pick, @struck)
+  @notice = if @rival is none { :no_rival } else { none }
 }
 
 pub fn App.close_table(edit self) {
-  claim @has_only_compared_since(old self) and @rival is none
+  claim @has_only_compared_since(old self) and @struck == old @struck and @rival is none
 
   @rival = none
   @notice = none
@@ -152,15 +164,34 @@ pub fn App.close_table(edit self) {
 
 // Does nothing while the table is shut.
 pub fn App.next_rival(edit self) {
-  claim @has_only_compared_since(old self)
+  claim @has_only_compared_since(old self) and @struck == old @struck
   claim if (@choice, old @rival) is (some(pick), some(rival)) {
-    @rival == rivals.next(@shift.round.lineup().size, rival, pick)
+    @rival == rivals.next(@shift.round.lineup().size, rival, pick, @struck)
   } else {
     identical(self, old self)
   }
 
   (some(pick), some(rival)) = (@choice, @rival) else return
-  @rival = rivals.next(@shift.round.lineup().size, rival, pick)
+  @rival = rivals.next(@shift.round.lineup().size, rival, pick, @struck)
+  @notice = none
+}
+
+// Strikes out the rival and moves on, which shuts the table if no rival is left. Does nothing while
+// the table is shut.
+pub fn App.strike_rival(edit self) {
+  claim @has_only_compared_since(old self)
+  claim if (@choice, old @rival) is (some(pick), some(rival)) {
+    @rival == rivals.next(@shift.round.lineup().size, rival, pick, @struck)
+      and every at in 0..@shift.round.lineup().size {
+        @struck.has(at) == ((old @struck).has(at) or at == rival)
+      }
+  } else {
+    identical(self, old self)
+  }
+
+  (some(pick), some(rival)) = (@choice, @rival) else return
+  @struck.add(rival)
+  @rival = rivals.next(@shift.round.lineup().size, rival, pick, @struck)
   @notice = none
 }
 
@@ -191,6 +222,7 @@ pub fn App.move_on(edit self) {
       and @page is :crate
       and @choice is none
       and @rival is none
+      and @struck.is_empty()
       and @shift.round.guess is none
       and @shift.round.scans.is_empty()
   }

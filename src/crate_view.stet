@@ -42,7 +42,7 @@ pub fn draw(edit frame: Frame, layout: Layout, app: App) {
 
     draw_footer(edit frame, layout, advice(app), sealed_keys(round, "c lineup"))
   } else {
-    lineup_view.draw(edit frame, layout, round.lineup(), app.choice)
+    lineup_view.draw(edit frame, layout, round.lineup(), app.choice, app.struck)
     draw_footer(edit frame, layout, advice(app), sealed_keys(round, "c compare"))
   }
 }
@@ -105,6 +105,7 @@ table refusal(notice: Notice) -> Str? {
   :scan(:out_of_power) => "There's no power for another scan. Pick by number."
   :scan(_)             => none
   :no_pick             => "Pick by number first, and then press c to compare."
+  :no_rival            => "No rival is left. Pick one that's struck out to restore it."
 }
 
 fn advice(app: App) -> Text {

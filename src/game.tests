@@ -57,6 +57,12 @@ pub fn Game.settle(edit self) -> Frame {
 // Returns the numbers of the pick and the rival, if the screen shows the light table.
 pub fn Game.compared(edit self) -> (Int, Int)? { readback.read(@render()).compared() }
 
+// Returns the numbers whose labels are marked as struck out.
+pub fn Game.struck_out(edit self) -> List<Int> {
+  screen = @render().text()
+  [1, 2, 3, 4].filter(number => screen.contains("x [{number}]"))
+}
+
 pub fn Game.ratings(edit self) -> List<readback.Rating> { readback.read(@render()).ratings() }
 
 // Opens a copy of the crate.

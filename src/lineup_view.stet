@@ -5,8 +5,15 @@ import ./layout { Layout }
 import ./paint { Area, Ink }
 
 const silhouette = Ink(250, 4)
+const dimmed = Ink(241, 2)
 
-pub fn draw(edit frame: Frame, layout: Layout, lineup: [Item], choice: Size?) {
+pub table Status | ink: Ink     | before_label: Str | after_label: Str {
+  standing       | silhouette   | ""                | ""
+  picked         | paint.accent | "> "              | " <"
+  struck         | dimmed       | "x "              | ""
+}
+
+pub fn draw(edit frame: Frame, layout: Layout, lineup: [Item], choice: Size?, struck: Set<Size>) {
   (zoom, room) = (layout.zoom, layout.beside)
   for at, item in lineup {
     // A spare row goes between the slots, so that a label isn't taken for the next silhouette's.
@@ -18,17 +25,22 @@ pub fn draw(edit frame: Frame, layout: Layout, lineup: [Item], choice: Size?) {
       rows: slot_rows,
     }
 
-    is_chosen = choice == at
-    ink = if is_chosen { paint.accent } else { silhouette }
-    draw_slot(edit frame, layout, slot, caption(at, item, is_chosen), ink, (x, y) => {
-      if item.covers(zoom.cell(x), zoom.cell(y)) { ink } else { paint.backdrop }
+    status: Status = if choice == at {
+      :picked
+    } else if struck.has(at) {
+      :struck
+    } else {
+      :standing
+    }
+
+    draw_slot(edit frame, layout, slot, caption(at, item, status), status.ink, (x, y) => {
+      if item.covers(zoom.cell(x), zoom.cell(y)) { status.ink } else { paint.backdrop }
     })
   }
 }
 
-pub fn caption(at: Size, item: Item, is_chosen: Bool) -> Text {
-  label = "[{at + 1}] {item.name()}"
-  if is_chosen { "> {label} <" } else { label }
+pub fn caption(at: Size, item: Item, status: Status) -> Text {
+  "{status.before_label}[{at + 1}] {item.name()}{status.after_label}"
 }
 
 // Draws a silhouette in the middle of the slot, and a label below that. `ink_at` gets a pixel's

@@ -67,7 +67,39 @@ test "every item's silhouette is drawn whole, with room for its label" {
   for choice in 0..4 {
     var frame = Frame.new((columns, rows))
     paint.clear(edit frame)
-    draw(edit frame, layout, lineup, choice)
+    draw(edit frame, layout, lineup, choice, Set())
     expect_lineup(readback.read(frame), lineup, choice, layout.zoom.pixels(28))
+  }
+}
+
+// Returns the characters of a silhouette's rows, given where its label starts.
+fn glyphs_over(screen: Screen, label: Str, crate_side: Int) -> List<Char> {
+  (column, row) = screen.find(label) else panic("there's no label like {label}")
+  screen.glyphs[row - 9 * crate_side / 28..row].flat_map(
+    line => copy line[column..column + label.size]
+  )
+}
+
+test "a struck candidate keeps its place, dimmed and marked, with or without colors" {
+  set_time_limit(120s)
+  size = each(sizes)
+  for dealt in every_crate(4) {
+    lineup = dealt.app.shift.round.lineup()
+    var game = dealt.moved_to(size)
+    before = readback.read(game.render())
+    crate_side = before.find_crate(:left).side
+    _ = game.press("1c" + "x".repeat(lineup.size - 1))
+    screen = readback.read(game.render())
+    game.has_colors = false
+    plain = readback.read(game.render())
+    for at in 1..lineup.size {
+      text = "x {label(at + 1, lineup[at])}"
+      expect stands_over(screen, text, shape_in_crate(lineup[at], crate_side), dimmed)
+      (column, row) = before.find(label(at + 1, lineup[at])) else panic("it has a label")
+      expect screen.find(text) == (column - 1, row) and plain.find(text) == (column - 1, row)
+
+      shading = glyphs_over(plain, text, crate_side)
+      expect shading.has('▒') and shading.all(glyph => glyph is ' ' | '░' | '▒')
+    }
   }
 }

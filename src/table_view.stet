@@ -42,7 +42,13 @@ pub fn draw(edit frame: Frame, layout: Layout, light_table: LightTable) {
   paint.centered(edit frame, room, list.top - 1, "How well each direction parts them")
   draw_ratings(edit frame, list, light_table)
   paint.centered(edit frame, room, list.bottom(), "> beam  * scanned", paint.muted)
-  paint.centered(edit frame, room, list.bottom() + 1, "Tab next rival", paint.muted)
+  paint.centered(
+    edit frame,
+    room,
+    list.bottom() + 1,
+    "Tab next rival  x strike out rival",
+    paint.muted,
+  )
 }
 
 fn draw_pair(edit frame: Frame, layout: Layout, area: Area, light_table: LightTable) {
@@ -50,7 +56,7 @@ fn draw_pair(edit frame: Frame, layout: Layout, area: Area, light_table: LightTa
   for side, (at, other) in [(pick, rival), (rival, pick)] {
     slot = Area { ..area, left: area.left + side * (area.columns / 2), columns: area.columns / 2 }
     (item, is_pick) = (lineup[at], at == pick)
-    caption = lineup_view.caption(at, item, is_pick)
+    caption = lineup_view.caption(at, item, if is_pick { :picked } else { :standing })
     caption_ink = if is_pick { paint.accent } else { paint.normal }
     lineup_view.draw_slot(edit frame, layout, slot, caption, caption_ink, (x, y) => {
       (column, row) = (layout.zoom.cell(x), layout.zoom.cell(y))

@@ -241,6 +241,82 @@ test "at every crate and zoom, each direction has its rating, and a bar that gro
   }
 }
 
+test "striking out the only rival shuts the table, until picking it restores it" {
+  var game = at_crate(1)
+  _ = game.press("1c\tx")
+  expect game.compared() is none and game.struck_out() == [2]
+  expect game.press("c").contains("No rival is left") and game.compared() is none
+
+  screen = game.press("2c")
+  expect game.compared() == (2, 1)
+  expect screen.contains("Power ■ ■ ■") and screen.contains("Enter names the anchor Mk 3")
+}
+
+test "x moves on through the padlocks, and Tab goes past those that are struck out" {
+  var game = at_crate(6)
+  game.has_colors = each(true, false)
+  for (keys, rival, percents) in [
+    ("1c", 2, (100, 0)),
+    ("x", 3, (0, 100)),
+    ("x", 4, (43, 58)),
+    ("\t", 4, (43, 58)),
+  ] {
+    _ = game.press(keys)
+    expect game.compared() == (1, rival) and at_0_and_90(edit game) == percents
+  }
+
+  lineup = game.press(escape)
+  expect game.compared() is none and game.struck_out() == [2, 3]
+  expect game.press("x") == lineup
+  expect game.press("3").contains("> [3] padlock Mk 3 <") and game.struck_out() == [2]
+  for (keys, rival) in [("c", 4), ("\t", 1), ("\t", 4)] {
+    _ = game.press(keys)
+    expect game.compared() == (3, rival)
+  }
+
+  _ = game.press(" {right}")
+  expect marked_angles(edit game) == ([15], [0])
+  game.has_colors = true
+  _ = expect_pair(edit game, 3, 4, picture_colors(readback.read(game.settle())))
+}
+
+test "picking a struck candidate at the table restores it, and keeps the rival" {
+  var game = at_crate(6)
+  _ = game.press("1cx2")
+  expect game.compared() == (2, 3)
+  _ = game.press("c")
+  expect game.struck_out() == []
+}
+
+test "a candidate that was struck out can be named, and the next crate starts afresh" {
+  var game = at_crate(6)
+  _ = game.press("2cxxx")
+  expect game.compared() is none and game.struck_out() == [1, 3, 4]
+
+  opened = game.press("1\r")
+  expect opened.contains("Right! 225 points") and game.press("c") == opened
+
+  next = game.press("n")
+  expect next.contains("Crate 7 of 8") and next.contains("[4]") and not next.contains("> [")
+  expect game.compared() is none and game.struck_out() == []
+}
+
+test "the help and a resize leave the table as it was" {
+  var game = at_crate(8)
+  table_screen = game.press("1cx")
+  for closing_key in ["?", escape] {
+    expect game.press("?\tx").contains("? back to the game")
+    expect game.press(closing_key) == table_screen
+  }
+
+  game.session.resize((79, 24))
+  expect game.press("\txc").contains("at least 80 by 24")
+  game.session.resize((160, 44))
+  _ = expect_pair(edit game, 1, 3, highlighted)
+  _ = game.press("c")
+  expect game.struck_out() == [2]
+}
+
 test "the line of keys is whole on the smallest screen" {
   var game = at_crate(4)
   for (keys, table_key) in [("1", "c compare"), ("c", "c lineup")] {

@@ -72,6 +72,7 @@ fn handle_light_table(edit app: App) {
 
   if ui.is_pressed(:char('c')) or ui.is_pressed(:escape) { app.close_table() }
   if ui.is_pressed(:tab) { app.next_rival() }
+  if ui.is_pressed(:char('x')) { app.strike_rival() }
 }
 
 fn draw(edit frame: Frame, layout: layout.Layout, app: App) {
