@@ -15,8 +15,16 @@ It needs a terminal of at least 80 by 24, and looks best with 256 colors.
 | Space | Take a scan |
 | f | Switch between the sharpened picture and the raw smear |
 | 1 to 4, then Enter | Pick a silhouette, then name it and open the crate |
+| c | Compare the pick with a rival on the light table. `c` or Escape brings the lineup back |
+| Tab | At the table, go on to the next rival |
+| x | At the table, strike out the rival. Picking it restores it |
 | n | Go on to the next crate |
 | ?, q | Show the help, quit |
+
+## The light table
+It shows the pick beside a rival. Cells that both fill are plain, and a cell that only one fills has the picture's shade at that place. So the real item tends to look whole, and the other to have parts missing. The table never gives a verdict, and costs nothing.
+
+Below them, each direction is rated for how well it parts the pair. At 100% none of their differences cancel along the rays, and at 0% the two would give the same profile. Ratings ignore the packing, so a high one is no promise.
 
 ## What's proved
 - **The pictures.** A crate's two pictures are worked out from the scans taken and nothing else, and opening the crate doesn't change them. What the smear and the filter make of the scans is only tested.
@@ -57,6 +65,7 @@ It's only tested that another order gives the same picture, and that a deal fini
 | drawings, items, levels | The objects, and each crate's lineup and packing |
 | fairness, sealed | The check, and dealing a crate that keeps its answer private |
 | round, shift | The rules of one crate, and of eight in a row |
+| ratings, rivals | How well a direction parts two items, and which rival comes next |
 | app, view, main | The interface's state, its keys, and starting it |
 | layout, paint, pages and the other views | Drawing |
 | game.tests, readback.tests | Helpers for tests, which play by the keys and read a screen back |

@@ -13,11 +13,15 @@ const help = """
   Space         scan, and smear the profile back across the picture
   f             switch between the sharpened picture and the raw smear
   1-4, Enter    pick a silhouette, then name it and open the crate
+  c             compare your pick with a rival, until c or Escape
+  Tab, x        go on to the next rival, or strike it out until it's picked
 
   A scan tells how much each ray crossed, but not where along the ray.
   So a few scans leave streaks, and bright ghosts where streaks cross.
   To tell twins apart, aim so that the parts in which they differ fall
-  on different rays.
+  on different rays. The light table, on c, shows the picture in just
+  those parts, and rates how well each direction parts the pair.
+  Ratings ignore the packing, so a high one is no promise.
 
   The right name scores 100, and 25 more for each unused scan.
   Every crate can be solved with the power that you're given.

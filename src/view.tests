@@ -188,6 +188,13 @@ test "the help hides the game until it's closed" {
   expect screen_after("? 1\r?") == screen_after("")
 }
 
+test "the help fits the smallest screen, and warns that a rating is no promise" {
+  lines = screen_after("?").lines().map(line => Text(line.trim()))
+  expect lines[0] == "Scan the Sealed Crate" and lines[23] == "? back to the game  q quit"
+  expect lines.has("Tab, x        go on to the next rival, or strike it out until it's picked")
+  expect lines.has("Ratings ignore the packing, so a high one is no promise.")
+}
+
 test "n only leaves a crate that's open" {
   expect screen_after("n") == screen_after("")
   next = screen_after("{right} 1\rn")
