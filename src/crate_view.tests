@@ -1,4 +1,4 @@
-import ./game { Game, down, every_crate, left, right, sizes, start, up }
+import ./game { Game, down, escape, every_crate, left, right, sizes, start, up }
 import ./grid { Contents }
 import ./picture
 import ./readback { Screen }
@@ -7,7 +7,26 @@ import ./scan
 // Returns every screen of a game that uses each key but Enter, and runs out of power.
 fn screens_until_opening(edit game: Game) -> List<List<List<tui.Run>>> {
   var screens: List<List<List<tui.Run>>> = [game.render().runs()]
-  for keys in [" ", " ", "{up} ", "f", "1", "{right} ", "?", "?2", "f{left}{left} 3", "n4"] {
+  for keys in [
+    "c",
+    "1c",
+    " ",
+    " ",
+    "\t",
+    "{up} ",
+    "f",
+    "x",
+    escape,
+    "1",
+    "{right} ",
+    "?",
+    "?2",
+    "c",
+    "f{left}{left} 3",
+    "n4",
+    "x",
+    "c",
+  ] {
     _ = game.press(keys)
     screens.push(game.wait(60ms).runs())
   }

@@ -33,7 +33,11 @@ fn main() {
     wait_for(terminal, edit screen, "Crate {number} of 8")
     terminal.add(" \x1b[A ".bytes)
     wait_for(terminal, edit screen, "profile 90°")
-    terminal.add("1\r".bytes)
+    terminal.add("1c".bytes)
+    wait_for(terminal, edit screen, ">* 90°")
+    terminal.add("\txxx".bytes)
+    wait_for(terminal, edit screen, "x [2]")
+    terminal.add("\r".bytes)
     wait_for(terminal, edit screen, "Inside: the")
     terminal.add("n".bytes)
   }
