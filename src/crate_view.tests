@@ -4,29 +4,37 @@ import ./picture
 import ./readback { Screen }
 import ./scan
 
-// Returns every screen of a game that uses each key but Enter, and runs out of power.
-fn screens_until_opening(edit game: Game) -> List<List<List<tui.Run>>> {
+// Between them, these two plays use each key but Enter.
+const at_the_lineup: List<Text> = [
+  " ",
+  " ",
+  "{up} ",
+  "f",
+  "1",
+  "{right} ",
+  "?",
+  "?2",
+  "f{left}{left} 3",
+  "n4",
+]
+
+const at_the_table: List<Text> = [
+  "c",
+  "1c",
+  " ",
+  "\t{up} ",
+  "f",
+  "x",
+  escape,
+  "2c",
+  "{left} 3",
+  "\t",
+]
+
+// Returns every screen of a game that starts with these keys, and then runs out of power.
+fn screens_until_opening(edit game: Game, play: [Text]) -> List<List<List<tui.Run>>> {
   var screens: List<List<List<tui.Run>>> = [game.render().runs()]
-  for keys in [
-    "c",
-    "1c",
-    " ",
-    " ",
-    "\t",
-    "{up} ",
-    "f",
-    "x",
-    escape,
-    "1",
-    "{right} ",
-    "?",
-    "?2",
-    "c",
-    "f{left}{left} 3",
-    "n4",
-    "x",
-    "c",
-  ] {
+  for keys in play {
     _ = game.press(keys)
     screens.push(game.wait(60ms).runs())
   }
@@ -44,12 +52,13 @@ fn screens_until_opening(edit game: Game) -> List<List<List<tui.Run>>> {
 // The proof compares two games at one moment. This also covers what the keys and timers remember.
 test "at every crate, games whose scans agree look the same until the crate is opened" {
   set_time_limit(120s)
+  play = each(at_the_lineup, at_the_table)
   for at, dealt in every_crate(2) {
     var plays = List<List<List<List<tui.Run>>>>(), verdicts = Set<Text>()
     for answer in 0..dealt.app.shift.round.lineup().size {
       var game = dealt.moved_to((80, 24), has_colors: at % 3 != 1)
       app.disguise(edit game.app, answer)
-      plays.push(screens_until_opening(edit game))
+      plays.push(screens_until_opening(edit game, play))
       verdicts.add(game.press("\r"))
     }
 

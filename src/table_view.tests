@@ -324,3 +324,29 @@ test "the line of keys is whole on the smallest screen" {
       == "←→ swing  Space scan  1-4 pick  {table_key}  Enter open  f filter  ? help  q quit"
   }
 }
+
+test "the whole table stays beside the scanner, at any size" (wider: u8, taller: u8) {
+  set_time_limit(120s)
+  (columns, rows) = (80 + Int(wider) % 128, 24 + Int(taller) % 40)
+  layout = layout.of(columns, rows) else panic("it's large enough")
+  lineup = items.Model.all.map(model => Item { kind: :padlock, model })
+  var frame = Frame.new((columns, rows))
+  draw(edit frame, layout, LightTable {
+    lineup,
+    pick: 0,
+    rival: 2,
+    picture: List.filled(784, 11),
+    scanned: [11],
+    beam: 11,
+  })
+
+  (room, screen) = (layout.beside, frame.text())
+  expect screen.contains(">*165°") and screen.contains("Tab next rival  x strike out rival")
+  for row, line in screen.lines() {
+    if line.is_blank() { continue }
+
+    expect room.top <= row < room.bottom()
+    expect line.size - line.trim_start().size >= room.left
+    expect line.trim_end().char_count() <= room.left + room.columns
+  }
+}
