@@ -28,10 +28,12 @@ Below them, each direction is rated for how well it parts the pair. At 100% none
 
 ## What's proved
 - **The pictures.** A crate's two pictures are worked out from the scans taken and nothing else, and opening the crate doesn't change them. What the smear and the filter make of the scans is only tested.
-- **The secret.** If two sealed crates differ only in the answer, the packing, the checked angles and the seed, and their scans agree, the crate's screen is drawn the same, at any size and with or without colors. The answer is the last thing that a deal draws, and is drawn from the whole lineup. The proof is about drawing one screen: that the keys and timers store nothing of the answer is only tested.
+- **The secret.** If two sealed crates differ only in the answer, the packing, the checked angles and the seed, and their scans agree, the crate's screen is drawn the same, with the lineup or the light table, at any size and with or without colors. The answer is the last thing that a deal draws, and is drawn from the whole lineup. The proof is about drawing one screen: that the keys and timers store nothing of the answer is only tested.
 - **The scans.** Each scan is of the contents that the opened crate reports. Each ray gets just the cells that cast a shadow on it, and the rays add up to all of the material, with none lost or counted twice. Where the shadows fall is only tested.
 - **The power.** A crate starts with the power that its level promises, which is never overdrawn or spent twice on one direction. A scan is taken along the beam, and a new direction is never refused while the crate is sealed and there's power.
 - **The score.** The item that's named is the one that was picked. Only the first guess counts, and a crate is scored once. The right name adds 100 and 25 for each unused scan, and a miss adds 0.
+- **The light table.** Opening it, closing it, Tab and striking out change only the rival, the strikes and the message. So they leave the power, the picture, the score and the pick alone. It's only open on a sealed crate, with two different candidates, and neither the pick nor the rival is ever struck out. Each new rival is the next that could be one, going round, and there's one whenever there can be. A strike hits only the rival, and a pick restores only itself. The next crate has the table shut and nothing struck out.
+- **The ratings.** A direction is rated 0 exactly when the pair, each alone in a crate, would give the same profile. The other percentages, and that the screen lists the right pair's, are only tested.
 - **The shift.** Only an open crate can be left. The next is dealt for the next level, sealed and unscanned, with two to four items in its lineup. After the eighth comes the report.
 
 These proofs start at the actions in src/app.stet, and are about calls that return. Of those actions, only scanning, opening the crate and moving on change the game. Which key does which action is only tested.
@@ -54,6 +56,9 @@ It's only tested that another order gives the same picture, and that a deal fini
 - The items' shapes, which the claims take as given, and that scrap keeps clear of them.
 - What the screen shows. For all eight crates of a shift, at four sizes, the tests read back the picture, the profile's bars and their order, each silhouette with its label, and the opened crate with its packing and marks. They compare the screens without colors to those with them, character for character.
 - That without colors, the opened crate's item, marks, scrap and straw each have their own character.
+- What the light table shows. For all eight crates, at four sizes, the tests read back both silhouettes, with colors and without, the ratings with their bars, and the struck candidates in the lineup.
+- Every rating of every pair of items, against a second way of working it out.
+- That after random keys, the pair and the strikes are what a player's notes would say, and the scanner and the opened crate look as they would have without the table.
 - That at each of the eight crates, games with different answers and the same scans look the same after every key, until the crate is opened.
 - The keys, the report, and that a seed deals the same crates however they're played.
 
