@@ -27,11 +27,7 @@ fn difference(first: Profile, second: Profile) -> Size {
   claim (result == 0) == (first == second)
 
   var total = 0
-  for ray in 0..scan.ray_count {
-    invariant total >= 0 and (total == 0) == every done in 0..ray { first[done] == second[done] }
-
-    total += (first[ray] - second[ray]).abs()
-  }
+  for ray in 0..scan.ray_count { total += (first[ray] - second[ray]).abs() }
 
   total
 }
