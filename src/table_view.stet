@@ -9,7 +9,8 @@ import ./picture { Picture }
 import ./ratings
 import ./scanner_view
 
-// The picture has no gray, so this can't be taken for one of its shades.
+// The picture goes from black through blue to white, so this gray can't be taken for one of its
+// shades.
 const shared_ink = Ink(245, 4, '#')
 const highlight = Ink(208, 4)
 
