@@ -1,11 +1,11 @@
 # Notes
 
 ## Open questions about the spec
-None.
+- **What should happen to a crate that the jam makes unsolvable?** The jam's ticket says that a seed deals the same crates with and without it. But some crates can't be solved without the jammed direction, such as the first of `--seed 4 --jam 90`. Rule 2 outranks the ticket, so just those crates are replaced, as "The jam" says below. That's about one crate in a hundred, nearly always with 90° jammed. Scores of such a shift don't compare exactly, and the screen doesn't say so. Is that what the owner wants?
 
 ## Rules that must always hold
 1. The picture shows only what my scans measured. Nothing else on the screen gives the answer away before I open the crate.
-2. Every crate can be solved: some choice of angles within my allowance visibly tells the answer from every decoy.
+2. Every crate can be solved: some choice of angles within my allowance, none of them jammed, visibly tells the answer from every decoy.
 3. A scan tells the truth about how much material each ray crossed.
 4. I get exactly the scans that I was promised, and never pay twice for the same rays.
 5. Naming the right thing scores, and scores more for each scan that I saved. A miss scores nothing, and a crate scores only once.
@@ -13,11 +13,13 @@ None.
 7. The light table shows only what the lineup and my scans already say. It gives nothing else away.
 8. Comparing and striking out never change my power, picture or score, and Enter always names my pick.
 9. A direction is rated 0 exactly when the pair, each alone in a crate, would give the same profile.
+10. No scan is ever taken along a jammed direction, and trying costs me nothing.
+11. Without `--jam`, nothing is jammed, no crate is replaced, and no screen mentions a jam.
 
 ## Other rules
 - "Visibly separates" means two things at once: the picture would look plainly different with the decoy in the crate, and the picture that the player does get looks more like the answer than the decoy. The owner has settled on the figures below, though they let through some hard pictures, and all but rule out padlocks in the last two crates.
 - The check judges the sharpened picture, which has twelve shades, in the cells where two silhouettes disagree. Some patch of two by two of them has to differ by four shades between the two items' pictures, with each cell brighter for the item that fills it. In the answer's picture, three quarters of them have to look right: shade 7 or more where it's solid, and 4 or less where it isn't.
-- One choice of angles has to work for every item in the lineup, and the answer is picked afterwards, so neither the lineup nor the packing hints at it.
+- Without a jam, one choice of angles has to work for every item in the lineup, and the answer is picked afterwards, so neither the lineup nor the packing hints at it.
 - The item is always upright, in the middle of the crate and at the scale of its silhouette. Lumps of scrap never touch a place where any item of the lineup could be.
 - The allowance goes from three scans for the first crate to six for the last.
 - Opposite sides of the crate give the same rays. A scan that repeats them is refused, and costs nothing.
@@ -29,7 +31,7 @@ None.
 - A terminal with fewer than 256 colors, or with NO_COLOR set, gets five shading characters. That picture is coarser, but every cell that the check counts as looking solid or empty still does.
 - On such a terminal the opened crate has `#` for what the pick lacked, `x` for what only the pick had, `▒` for scrap and `·` for straw. Two cells share a character there, and an `x` never covers any of the real item.
 - Below 80 by 24 the game asks for more room, and ignores every key but those that quit.
-- A seed deals the same crates however they're played. A new shift from the report gets a fresh seed.
+- A seed deals the same crates however they're played. A new shift from the report gets a fresh seed, and keeps the jam.
 - Nothing is saved between runs.
 
 ### The light table
@@ -41,3 +43,10 @@ None.
 - `x` strikes out the rival and moves on as Tab does, or closes the table if no rival is left. Tab and `x` do nothing while the table is shut.
 - A struck candidate keeps its place in the lineup, dimmed, with an `x` before its label. Picking it restores it, whether the table is open or shut.
 - Each crate starts with the table shut and nothing struck out. The help and a resize leave both as they were.
+
+### The jam
+- The beam swings through the jammed direction, and starts at 0° even if that's the one. Space there, or opposite, says that it's jammed, even when the power has run out.
+- The top line names the jammed direction. The light table still rates it, and marks it with `!`, which is then in the legend. The report's line on replaying has the `--jam`.
+- A seed deals the same crates as without the jam, with the same power and scoring, so long as each item of the lineup could be told from the rest by some angles that aren't jammed. Each item may need different angles, and fewer than the allowance will do.
+- Any other crate is replaced by one of the same level and power, which the seed and the jam decide. The crates after it stay the same. It's replaced even if its real answer could have been found, or else keeping it would hint at the answer (rule 1).
+- The angles that are listed after a miss never include the jammed one.
