@@ -139,3 +139,24 @@ pub fn is_fair(lineup: [Item], packing: Contents, plan: [Direction]) -> Bool {
 
   true
 }
+
+// Returns whether these angles would show up the answer, if it's the item at this position.
+pub fn singles_out(lineup: [Item], packing: Contents, plan: [Direction], at: Size) -> Bool {
+  require at < lineup.size
+
+  claim result == every d in 0..lineup.size {
+    at == d
+      or visibly_separates(sighting(lineup[at], packing, plan), sighting(lineup[d], packing, plan))
+  }
+
+  answer = sighting(lineup[at], packing, plan)
+  for d, decoy in lineup {
+    if at == d { continue }
+
+    // Most angles fail the first test, which saves working out the decoy's picture.
+    if not points_to_answer(answer, decoy) { return false }
+    if not visibly_separates(answer, sighting(decoy, packing, plan)) { return false }
+  }
+
+  true
+}

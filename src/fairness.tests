@@ -87,3 +87,8 @@ test "one patch of two by two is enough, but not with a corner missing" {
 test "a patch doesn't count where the silhouettes agree" {
   expect not separated_by([(2, 0), (3, 0), (2, 1), (3, 1)])
 }
+
+test "an item can be singled out although two others can't be told apart" {
+  (lineup, plan) = ([kettle, anchor, kettle], [Direction(0), 2, 4, 6, 8, 10])
+  expect [0, 1, 2].map(at => singles_out(lineup, empty, plan, at)) == [false, true, false]
+}
