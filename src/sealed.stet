@@ -1,6 +1,7 @@
 // A sealed crate. The answer is private to this module, and only gets out by `scan` or `open`.
 import random { Rng }
 import ./beam { Direction }
+import ./detour
 import ./fairness
 import ./grid { Contents }
 import ./items { Item }
@@ -11,14 +12,19 @@ import ./scan { Scan }
 pub type Crate {
   pub readonly lineup: List<Item>,
   pub readonly allowance: Allowance,
+  pub readonly jam: Direction? = none,  // The direction that it can't be scanned along.
   packing: Contents,
   answer: Size,  // A position in the lineup.
   plan: List<Direction>,
 }
   claim @answer < @lineup.size and 2 <= @lineup.size <= 4
 
-  // Every crate can be solved within its allowance.
-  claim @plan.size <= @allowance and fairness.is_fair(@lineup, @packing, @plan)
+  // Every crate can be solved within its allowance, and without the jammed direction.
+  claim @plan.size <= @allowance and fairness.singles_out(@lineup, @packing, @plan, @answer)
+  claim every direction in @plan { direction != @jam }
+
+  // Without a jam, the same angles would work whichever item was the answer.
+  claim if @jam is none { fairness.is_fair(@lineup, @packing, @plan) }
 
   // A repeated scan is refused, so a plan that relied on one couldn't be followed.
   claim has_no_repeats(@plan)
@@ -39,6 +45,7 @@ const plans_to_try = 24
 // player learns nothing about it from the fact that this crate was dealt.
 pub fn deal(level: Level, edit rng: Rng) -> Crate {
   claim result.allowance == level.allowance and result.lineup.size == level.kinds * level.models
+  claim result.jam is none
 
   // The answer is the last thing drawn, and it's drawn from the whole lineup.
   claim last Rng.below(_, choices) returned drawn
@@ -53,6 +60,47 @@ pub fn deal(level: Level, edit rng: Rng) -> Crate {
       return Crate { lineup, allowance: level.allowance, packing, answer, plan }
     }
   }
+}
+
+// Deals what `deal` would, for a scanner that may be jammed. If the jam would leave that crate
+// unsolvable, another is dealt by a generator of its own, so `rng` deals the same crates after it.
+pub fn deal_with_jam(level: Level, jam: Direction?, seed: u32, edit rng: Rng) -> Crate {
+  claim result.allowance == level.allowance and result.lineup.size == level.kinds * level.models
+  claim result.jam == jam
+  claim last deal(level: level) returned dealt
+    and result == Crate { ..dealt, jam, plan: result.plan }
+
+  // Without a jam, it's an ordinary deal.
+  claim if jam is none {
+    deal.calls.size == 1 and last deal returned dealt and result == dealt
+  }
+
+  var crate = deal(level, edit rng)
+  direction = jam else return crate
+  var spares = random.stream(seed, 1 + Int(level))  // Stream 0 is the one that `rng` follows.
+  loop {
+    if crate.jammed(direction) is some(solvable) { return solvable }
+    crate = deal(level, edit spares)
+  }
+}
+
+// Returns the same crate, with checked angles that avoid the jam. Returns none unless there would
+// be such angles whichever item was the answer, or else being dealt this crate would be a hint.
+fn Crate.jammed(self, jam: Direction) -> Crate? {
+  require @jam is none
+
+  claim if result is some(kept) { kept == Crate { ..self, jam, plan: kept.plan } }
+
+  if not @plan.has(jam) { return Crate { ..self, jam } }
+  plans = try detour.find_plans(@lineup, @packing, @allowance, jam)
+  Crate { ..self, jam, plan: plans[@answer] }
+}
+
+// Whether a crate is replaced says nothing of its answer.
+pub proof fn replacing_ignores_the_answer(a: Crate, b: Crate, jam: Direction) {
+  require a.jam is none and a == Crate { ..b, answer: a.answer }
+
+  claim (a.jammed(jam) is none) == (b.jammed(jam) is none)
 }
 
 fn find_plan(

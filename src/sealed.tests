@@ -39,6 +39,52 @@ test "each of four items can be the answer" {
   expect answers == Set.of([0, 1, 2, 3])
 }
 
+fn first_crate(seed: u32, jam: Direction?) -> Crate {
+  var rng = random.new(seed)
+  deal_with_jam(:first_day, jam, seed, edit rng)
+}
+
+fn expect_solvable(crate: Crate, jam: Direction) {
+  truth = crate.open()
+  expect crate.jam == jam and not truth.plan.has(jam)
+  expect Set.of(truth.plan).size == truth.plan.size <= crate.allowance
+
+  seen = picture.sharpened(truth.plan.map(direction => crate.scan(direction)))
+  expect best_match(crate.lineup, seen) == truth.answer
+}
+
+test "at every level, with a checked angle jammed, the new angles lead a player to the answer" {
+  set_time_limit(120s)
+  (level, seed) = (each(Level.all), u32(each(1..=2)))
+  var after_plain = random.new(seed)
+  plan = deal(level, edit after_plain).open().plan
+  next_draw = after_plain.next()
+  for jam in plan {
+    var after_jammed = random.new(seed)
+    crate = deal_with_jam(level, jam, seed, edit after_jammed)
+    expect_solvable(crate, jam)
+    expect crate.allowance == level.allowance and after_jammed.next() == next_draw
+  }
+}
+
+test "a crate is kept if it can be solved without the jammed direction" {
+  // Seed 7's checked angles include 15°, and not 30°. One of seed 15's items needs 90°, unless
+  // the player stops at two scans.
+  (seed, jam) = each((u32(7), Direction(1)), (7, 2), (15, 6))
+  (plain, jammed) = (first_crate(seed, none), first_crate(seed, jam))
+  expect jammed == Crate { ..plain, jam, plan: jammed.plan }
+  expect_solvable(jammed, jam)
+}
+
+test "a crate is replaced if any item of its lineup needs the jammed direction" {
+  // Seed 4's answer can't be found without 90°. Seed 7's can, but its decoy couldn't.
+  seed = u32(each(4, 7))
+  (plain, jammed) = (first_crate(seed, none), first_crate(seed, 6))
+  expect jammed.lineup != plain.lineup
+  expect_solvable(jammed, 6)
+  expect Crate { ..plain, answer: 1 - plain.answer }.jammed(6) is none
+}
+
 // Returns a crate that scans alike whatever its answer is, since its packing is solid wherever an
 // item could be. It would never be dealt.
 pub fn disguised(crate: Crate, answer: Size) -> Crate {
