@@ -7,6 +7,7 @@ limits src/main.stet
   // Only the rules scan or open a crate, so that the screen can't reach the answer by mistake.
   only src/round may use src/sealed.Crate.open, src/sealed.Crate.scan
   only src/shift may use src/round.Round.name, src/round.Round.take_scan, src/sealed.deal
+  only src/shift may use src/sealed.deal_with_jam
 
   // Nor can the drawing code get at it by playing on a copy of the game, or dealing the seed again.
   only src/app may use src/shift.Shift.new, src/shift.Shift.name, src/shift.Shift.take_scan

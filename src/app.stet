@@ -48,10 +48,13 @@ pub type App {
   claim if @choice is some(choice) { not @struck.has(choice) }
   claim if @rival is some(rival) { not @struck.has(rival) }
 
-pub fn App.new(seed: u32) -> App {
-  claim last Shift.new(from) returned started and from == seed and identical(started, result.shift)
+pub fn App.new(seed: u32, jam: beam.Direction? = none) -> App {
+  claim last Shift.new(from, _) returned started
+    and from == seed
+    and identical(started, result.shift)
+  claim result.shift.round.jam() == jam
 
-  App { shift: Shift.new(seed) }
+  App { shift: Shift.new(seed, jam) }
 }
 
 pub spec fn App.differs_only_in_secrets(self, other: App) -> Bool {
@@ -74,10 +77,14 @@ pub fn App.stop_aiming(edit self) {
 }
 
 pub fn App.take_scan(edit self) {
-  // The scan is along the beam, and is only refused for a repeat, no power or an open crate.
+  // The scan is along the beam, and is only refused for the jam, a repeat, no power or an open
+  // crate.
   spec was = (old @shift).round
   spec along = beam.direction(old @position)
-  claim if was.guess is none and was.scans_left() > 0 and not was.has_scanned(along) {
+  claim if was.guess is none
+      and was.scans_left() > 0
+      and along != was.jam()
+      and not was.has_scanned(along) {
     @shift.round.scans == was.scans + [was.dealt().scan(along)]
   } else {
     @shift.round.scans == was.scans
@@ -85,6 +92,11 @@ pub fn App.take_scan(edit self) {
 
   claim @shift.round.guess == was.guess and @position == old @position
   claim @shift.round.dealt() == was.dealt() and @shift.log == (old @shift).log
+
+  // Trying the jammed direction costs nothing, from either side, and the player is told why.
+  claim if was.jam() is some(jam) and beam.degrees(old @position) % 180 == 15 * jam {
+    identical(@shift, old @shift) and if was.guess is none { @notice == :scan(:jammed) }
+  }
 
   (before, direction) = (@picture(), beam.direction(@position))
   @notice = :scan(@shift.take_scan(direction))
@@ -214,7 +226,7 @@ pub fn App.open_crate(edit self) {
 pub fn App.move_on(edit self) {
   require @is_open()
 
-  claim @shift.log == (old @shift).log
+  claim @shift.log == (old @shift).log and @shift.round.jam() == (old @shift).round.jam()
   claim if (old @shift).level is :last_call {
     @page is :report
   } else {

@@ -101,6 +101,7 @@ fn draw_profile(edit frame: Frame, layout: Layout, app: App) {
 }
 
 table refusal(notice: Notice) -> Str? {
+  :scan(:jammed)       => "That direction is jammed, so no scan was taken."
   :scan(:repeated)     => "Those rays are already scanned, so no power was used."
   :scan(:out_of_power) => "There's no power for another scan. Pick by number."
   :scan(_)             => none

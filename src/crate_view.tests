@@ -77,12 +77,20 @@ table Key     | bytes: Str | steps: Int {
 }
 
 // What a player could keep track of on paper. Angles are in degrees.
-data Notepad { allowance: Int, beam: Int = 0, scanned: List<Int> = [], is_filter_on: Bool = true }
+data Notepad {
+  allowance: Int,
+  jam: Int? = none,
+  beam: Int = 0,
+  scanned: List<Int> = [],
+  is_filter_on: Bool = true,
+}
 
 fn Notepad.press(edit self, key: Key) {
   @beam = (@beam + 15 * key.steps + 360) % 360
   if key is :filter { @is_filter_on = not @is_filter_on }
-  if key is :space and @scanned.size < @allowance { @scanned.push_unique(@beam % 180) }
+  if key is :space and @scanned.size < @allowance and @beam % 180 != @jam {
+    @scanned.push_unique(@beam % 180)
+  }
 }
 
 // Expects a bar for each of 40 rays, in line with the crate, on a scale where `peak` fills the
@@ -136,9 +144,9 @@ fn expect_scanner(frame: Frame, notes: Notepad, contents: Contents) {
   )
 }
 
-fn expect_scanner_follows(edit game: Game, keys: [Key]) {
+fn expect_scanner_follows(edit game: Game, keys: [Key], jam: Int? = none) {
   contents = game.peek().contents
-  var notes = Notepad { allowance: game.app.shift.level.allowance }
+  var notes = Notepad { allowance: game.app.shift.level.allowance, jam }
   for key in keys {
     _ = game.press(key.bytes)
     notes.press(key)
@@ -184,6 +192,16 @@ test "after any keys, the scanner shows what a player's notes would say" (keys: 
   set_time_limit(120s)
   var game = start(seed)
   expect_scanner_follows(edit game, keys)
+}
+
+test "with any jam too, the scanner follows a player's notes" (
+  keys: Keys,
+  seed: u8,
+  jam: beam.Direction,
+) {
+  set_time_limit(120s)
+  var game = start(seed, jam: jam)
+  expect_scanner_follows(edit game, keys, jam: 15 * jam)
 }
 
 test "a kettle's spout is on the left of its profile, with the beam on either side of the top" {

@@ -2,6 +2,7 @@
 import extra/term_ui as ui
 import extra/tui { Frame }
 import ./app { App }
+import ./beam { Direction }
 import ./readback
 import ./sealed { Truth }
 import ./view
@@ -18,8 +19,8 @@ pub const sizes: List<(Int, Int)> = [(80, 24), (121, 37), (160, 61), (203, 57)]
 // A game that runs with no terminal.
 pub data Game { app: App, session: ui.Session, has_colors: Bool = true }
 
-pub fn start(seed: u32 = 1, size: (Int, Int) = (80, 24)) -> Game {
-  Game { app: App.new(seed), session: ui.Session.new(size) }
+pub fn start(seed: u32 = 1, size: (Int, Int) = (80, 24), jam: Direction? = none) -> Game {
+  Game { app: App.new(seed, jam), session: ui.Session.new(size) }
 }
 
 pub fn Game.render(edit self) -> Frame {
@@ -78,8 +79,8 @@ pub fn Game.moved_to(self, size: (Int, Int), has_colors: Bool = true) -> Game {
 }
 
 // Returns a new game at each crate of a shift.
-pub fn every_crate(seed: u32) -> List<Game> {
-  var game = start(seed), games = List<Game>()
+pub fn every_crate(seed: u32, jam: Direction? = none) -> List<Game> {
+  var game = start(seed, jam: jam), games = List<Game>()
   for number in 1..=8 {
     expect game.press("").contains("Crate {number} of 8")
     games.push(game.moved_to((80, 24)))

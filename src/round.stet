@@ -28,7 +28,10 @@ pub type Round {
     every j in 0..i { @scans[i].direction != @scans[j].direction }
   }
 
-pub type ScanOutcome = taken | repeated | out_of_power | already_open
+  // No scan is ever taken along the jammed direction.
+  claim every taken in @scans { taken.direction != @crate.jam }
+
+pub type ScanOutcome = taken | jammed | repeated | out_of_power | already_open
 
 pub fn Round.new(take crate: Crate) -> Round {
   claim result.crate == crate and result.scans.is_empty() and result.guess is none
@@ -53,9 +56,12 @@ pub spec fn Round.differs_only_in_secrets(self, other: Round) -> Bool {
     and identical(self, Round { ..other, crate: @crate })
     and @crate.lineup == other.crate.lineup
     and @crate.allowance == other.crate.allowance
+    and @crate.jam == other.crate.jam
 }
 
 pub fn Round.lineup(self) -> [Item] { @crate.lineup }
+
+pub fn Round.jam(self) -> Direction? { @crate.jam }
 
 pub fn Round.scans_left(self) -> Int { @crate.allowance - @scans.size }
 
@@ -64,15 +70,21 @@ pub fn Round.has_scanned(self, direction: Direction) -> Bool {
 }
 
 pub fn Round.take_scan(edit self, direction: Direction) -> ScanOutcome {
-  // A new direction is never refused while the crate is sealed and there's power.
+  // A new direction is never refused while the crate is sealed and there's power, unless it's
+  // jammed.
   claim (result is :taken)
     == (@guess is none
+      and direction != @crate.jam
       and (old @scans).size < @crate.allowance
       and every taken in old @scans { taken.direction != direction })
   claim @scans == if result is :taken { old @scans + [@crate.scan(direction)] } else { old @scans }
   claim @crate == old @crate and @guess == old @guess
 
+  // The jam is given as the reason even when there's no power.
+  claim (result is :jammed) == (@guess is none and direction == @crate.jam)
+
   if @guess is not none { return :already_open }
+  if direction == @jam() { return :jammed }
   if @has_scanned(direction) { return :repeated }
   if @scans_left() == 0 { return :out_of_power }
 

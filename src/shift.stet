@@ -24,13 +24,15 @@ pub type Shift {
   claim every at, entry in @log { Int(entry.level) == at }
 
 // The same seed deals the same crates, however they're played.
-pub fn Shift.new(seed: u32) -> Shift {
+pub fn Shift.new(seed: u32, jam: Direction? = none) -> Shift {
   claim result.seed == seed and result.level is :first_day and result.log.is_empty()
   claim result.round.guess is none and result.round.scans.is_empty() and result.score() == 0
-  claim last sealed.deal(level: :first_day) returned dealt and dealt == result.round.dealt()
+  claim last sealed.deal_with_jam(level: :first_day) returned dealt
+    and dealt == result.round.dealt()
+  claim result.round.jam() == jam
 
   var rng = random.new(seed)
-  round = Round.new(sealed.deal(:first_day, edit rng))
+  round = Round.new(sealed.deal_with_jam(:first_day, jam, seed, edit rng))
   Shift { seed, rng, level: :first_day, round, log: [] }
 }
 
@@ -46,9 +48,11 @@ pub spec fn Shift.differs_only_in_secrets(self, other: Shift) -> Bool {
 pub fn Shift.score(self) -> Int { @log.sum(entry => entry.points) }
 
 pub fn Shift.take_scan(edit self, direction: Direction) -> ScanOutcome {
-  // A new direction is never refused while the crate is sealed and there's power.
+  // A new direction is never refused while the crate is sealed and there's power, unless it's
+  // jammed.
   claim (result is :taken)
     == ((old @round).guess is none
+      and direction != (old @round).jam()
       and (old @round).scans.size < @level.allowance
       and every taken in (old @round).scans { taken.direction != direction })
 
@@ -108,11 +112,12 @@ pub fn Shift.name(edit self, choice: Size) {
 pub fn Shift.deal_next(edit self) -> Bool {
   claim result == ((old @round).guess is not none and (old @level) is not :last_call)
   claim @log == old @log and @score() == (old self).score() and @seed == old @seed
+  claim @round.jam() == (old @round).jam()
 
   // The next crate is of the next level, sealed, and has all its power.
   claim if result {
     Int(@level) == Int(old @level) + 1
-      and last sealed.deal(level: @level) returned dealt
+      and last sealed.deal_with_jam(level: @level) returned dealt
       and dealt == @round.dealt()
       and @round.guess is none
       and @round.scans.is_empty()
@@ -123,6 +128,6 @@ pub fn Shift.deal_next(edit self) -> Bool {
 
   if @round.guess is none { return false }
   @level = @level.next() else return false
-  @round = Round.new(sealed.deal(@level, edit @rng))
+  @round = Round.new(sealed.deal_with_jam(@level, @round.jam(), @seed, edit @rng))
   true
 }

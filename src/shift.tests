@@ -28,4 +28,32 @@ test "a seed deals the same crates however they're played" {
   }
 }
 
+// Returns the numbers of the crates that aren't the same with this jam as without it.
+fn replaced_crates(seed: u32, jam: Direction) -> List<Int> {
+  var plain = Shift.new(seed), jammed = Shift.new(seed, jam), replaced = List<Int>()
+  for number in 1..=8 {
+    expect jammed.take_scan(jam) is :jammed
+    expect jammed.round.scans_left() == plain.round.scans_left()
+    plain.name(0)
+    jammed.name(0)
+    (some(usual), some(truth)) =
+      (plain.round.truth(), jammed.round.truth()) else panic("both are open")
+    expect not truth.plan.has(jam)
+    if (plain.round.lineup(), usual.answer, usual.contents)
+        != (jammed.round.lineup(), truth.answer, truth.contents) {
+      replaced.push(number)
+    }
+
+    expect plain.deal_next() == jammed.deal_next()
+  }
+
+  replaced
+}
+
+test "a jam leaves a seed's crates and power alone, but for a crate that it makes unsolvable" {
+  set_time_limit(120s)
+  jam = each(0..12)
+  expect replaced_crates(7, jam) == if jam == 6 { [1, 2, 5] } else { [] }
+}
+
 pub fn disguise(edit shift: Shift, answer: Size) { round.disguise(edit shift.round, answer) }

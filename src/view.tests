@@ -90,6 +90,49 @@ test "a scan from the opposite side is refused, and so is one too many" {
   expect screen_after(" {right} {right} {right} ").contains("no power for another")
 }
 
+test "Space along the jam is refused for free, and the beam swings on through it" {
+  var game = start(7, jam: 2)
+  expect game.press("").contains("[1] kettle Mk 4") and game.press("").contains("[2] anchor Mk 3")
+  refused = game.press("{right}{right} ")
+  expect refused.contains("That direction is jammed") and refused.contains("Power ■ ■ ■")
+  expect refused.contains("Beam 30° · sharpened") and not refused.contains("profile")
+  expect shows_picture(game.settle(), List.filled(784, 0))
+
+  scanned = game.press("{right} ")
+  expect scanned.contains("profile 45°") and not scanned.contains("is jammed")
+  expect game.press("1\r").contains("Right! 150 points")
+}
+
+test "the jam holds from the opposite side, and when the power has run out" {
+  var game = start(7, jam: 2), plain = start(7)
+  opposite = game.press("{up}{up}{right}{right} ")
+  expect opposite.contains("Beam 210°") and opposite.contains("That direction is jammed")
+
+  scans = " {right.repeat(3)} {right.repeat(3)} "
+  _ = game.press("{down}{down}{left}{left}{scans}")
+  _ = plain.press(scans)
+  expect crate_colors(game.settle(), 6) == crate_colors(plain.settle(), 6)
+  expect game.press("").contains("Power · · ·")
+  expect game.press("{left.repeat(4)} ").contains("That direction is jammed")
+  expect game.press("{right}{right} ").contains("no power for another")
+}
+
+test "the beam starts at 0° even if that's jammed" {
+  var game = start(1, jam: 0)
+  expect game.press("").contains("[1] kettle Mk 3") and game.press("").contains("[2] anchor Mk 3")
+  refused = game.press(" ")
+  expect refused.contains("Beam 0°") and refused.contains("That direction is jammed")
+  expect game.press("{up} ").contains("profile 90°")
+  expect game.press("2\r").contains("Right! 150 points")
+}
+
+test "a miss lists angles that avoid the jam" {
+  var plain = start(7), jammed = start(7, jam: 1)
+  expect plain.press("2\r").contains("Solvable at 15° 90° 150°")
+  angles = jammed.peek().plan.map(direction => "{direction * 15}°")
+  expect jammed.press("2\r").contains("Solvable at {angles.join(" ")}") and not angles.has("15°")
+}
+
 test "the screen shows exactly the picture of the scans, with or without the filter" {
   var game = start()
   _ = game.press(" {up} {right}")
