@@ -37,6 +37,7 @@ pub fn draw(edit frame: Frame, layout: Layout, app: App) {
       rival,
       picture: if round.scans.is_empty() { none } else { scanner.picture },
       scanned: scanner.scanned,
+      jam: round.jam(),
       beam: beam.direction(app.position),
     })
 
@@ -79,6 +80,11 @@ fn draw_header(edit frame: Frame, layout: Layout, app: App) {
 
   score = "Score {app.shift.score()}"
   paint.text(edit frame, frame.columns - score.size - 1, 0, score)
+
+  // This ends clear of the longest score, so that it stays put as the score grows.
+  jam = round.jam() else return
+  warning = "{beam.degrees(jam)}° jammed"
+  paint.text(edit frame, frame.columns - 15 - tui.display_width(warning), 0, warning, paint.accent)
 }
 
 // Shows the scan that's under the beam, or else the latest one, dimmed.

@@ -53,7 +53,16 @@ fn screens_until_opening(edit game: Game, play: [Text]) -> List<List<List<tui.Ru
 test "at every crate, games whose scans agree look the same until the crate is opened" {
   set_time_limit(120s)
   play = each(at_the_lineup, at_the_table)
-  for at, dealt in every_crate(2) {
+  expect_secret_kept(every_crate(2), play)
+}
+
+test "with a jam too, games whose scans agree look the same until the crate is opened" {
+  set_time_limit(120s)
+  expect_secret_kept(every_crate(2, jam: 6), at_the_table[..] + ["{down}{down} ", "{down} "])
+}
+
+fn expect_secret_kept(crates: [Game], play: [Text]) {
+  for at, dealt in crates {
     var plays = List<List<List<List<tui.Run>>>>(), verdicts = Set<Text>()
     for answer in 0..dealt.app.shift.round.lineup().size {
       var game = dealt.moved_to((80, 24), has_colors: at % 3 != 1)
@@ -202,6 +211,20 @@ test "with any jam too, the scanner follows a player's notes" (
   set_time_limit(120s)
   var game = start(seed, jam: jam)
   expect_scanner_follows(edit game, keys, jam: 15 * jam)
+}
+
+test "the top line names the jam at every crate, wherever the beam is, and hides nothing" {
+  set_time_limit(120s)
+  has_colors = each(true, false)
+  for at, dealt in every_crate(7, jam: 9) {
+    var game = dealt.moved_to((80, 24), has_colors)
+    level = game.app.shift.level
+    for keys in ["", right, "{up}{right}{right} ", "1c"] {
+      expect game.press(keys).lines()[0].words().list().join(" ")
+        == "Crate {at + 1} of 8: {level.title} Power {"■ ".repeat(level.allowance)}135° jammed "
+          + "Score {game.app.shift.score()}"
+    }
+  }
 }
 
 test "a kettle's spout is on the left of its profile, with the beam on either side of the top" {

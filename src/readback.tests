@@ -46,7 +46,7 @@ pub fn Screen.compared(self) -> (Int, Int)? {
 }
 
 // A line of the light table's ratings. The bar's length is in eighths of a column.
-pub data Rating { percent: Int, bar: Int, is_beam: Bool, is_scanned: Bool }
+pub data Rating { percent: Int, bar: Int, is_beam: Bool, is_scanned: Bool, is_jammed: Bool }
 
 // Returns the rating that's listed for each direction, from 0° up.
 pub fn Screen.ratings(self) -> List<Rating> {
@@ -74,6 +74,7 @@ pub fn Screen.ratings(self) -> List<Rating> {
       bar,
       is_beam: line[column - 2] == '>',
       is_scanned: line[column - 1] == '*',
+      is_jammed: line[column - 1] == '!',
     }
   })
 }

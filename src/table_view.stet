@@ -14,13 +14,14 @@ import ./scanner_view
 const shared_ink = Ink(245, 4, '#')
 const highlight = Ink(208, 4)
 
-// All that the table is told. The lineup and the scanner already show each part of it.
+// All that the table is told. The lineup, the scanner and the header already show each part of it.
 pub data LightTable {
   lineup: List<Item>,
   pick: Size,
   rival: Size,
   picture: Picture?,  // There's none before the first scan.
   scanned: List<Direction>,
+  jam: Direction? = none,
   beam: Direction,
 }
 
@@ -42,7 +43,8 @@ pub fn draw(edit frame: Frame, layout: Layout, light_table: LightTable) {
   list = Area { ..room, top: pair.bottom() + 3, rows: ratings_rows }
   paint.centered(edit frame, room, list.top - 1, "How well each direction parts them")
   draw_ratings(edit frame, list, light_table)
-  paint.centered(edit frame, room, list.bottom(), "> beam  * scanned", paint.muted)
+  marks = if light_table.jam is none { "> beam  * scanned" } else { "> beam  * scanned  ! jammed" }
+  paint.centered(edit frame, room, list.bottom(), marks, paint.muted)
   paint.centered(
     edit frame,
     room,
@@ -53,7 +55,7 @@ pub fn draw(edit frame: Frame, layout: Layout, light_table: LightTable) {
 }
 
 fn draw_pair(edit frame: Frame, layout: Layout, area: Area, light_table: LightTable) {
-  LightTable { lineup, pick, rival, picture, scanned: _, beam: _ } = light_table
+  LightTable { lineup, pick, rival, picture, scanned: _, jam: _, beam: _ } = light_table
   for side, (at, other) in [(pick, rival), (rival, pick)] {
     slot = Area { ..area, left: area.left + side * (area.columns / 2), columns: area.columns / 2 }
     (item, is_pick) = (lineup[at], at == pick)
@@ -96,7 +98,10 @@ fn draw_ratings(edit frame: Frame, area: Area, light_table: LightTable) {
   for direction in 0..beam.direction_count {
     rating = ratings.rate(pick, rival, direction)
     (is_beam, is_scanned) = (direction == light_table.beam, light_table.scanned.has(direction))
-    marks = (if is_beam { ">" } else { " " }) + (if is_scanned { "*" } else { " " })
+
+    // The jammed direction is never scanned, so those two marks share a column.
+    state = if direction == light_table.jam { "!" } else if is_scanned { "*" } else { " " }
+    marks = (if is_beam { ">" } else { " " }) + state
     label = " {marks}" + "{beam.degrees(direction)}°".pad_start(4) + "{rating}% ".pad_start(6)
 
     // The bar is rounded up, so that only a blind direction has none.

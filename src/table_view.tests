@@ -1,4 +1,4 @@
-import ./game { Game, at_crate, escape, every_crate, right, sizes, up }
+import ./game { Game, at_crate, escape, every_crate, right, sizes, start, up }
 import ./readback { Screen }
 
 type Part = outside | shared | unshared
@@ -225,6 +225,21 @@ test "a direction that's rated 0 is scanned and marked like any other" {
   expect game.press(up).contains("Beam 270°") and marked_angles(edit game) == ([90], [90])
   refused = game.press(" ")
   expect refused.contains("already scanned") and refused.contains("Power ■ ■ ■ ■ ·")
+}
+
+test "the jammed direction is still rated, and has a mark of its own" {
+  var game = start(7, size: each(sizes), jam: 2), plain = start(7)
+  game.has_colors = each(true, false)
+  expect game.press("1c").contains("> beam  * scanned  ! jammed")
+  listed = game.ratings()
+  expect listed[2].percent == 48 and listed[2].is_jammed and listed[0].percent == 64
+  expect listed.count(rating => rating.is_jammed) == 1
+
+  _ = plain.press("1c")
+  expect listed.map(rating => rating.percent) == plain.ratings().map(rating => rating.percent)
+
+  _ = game.press(" {right}{right} ")
+  expect marked_angles(edit game) == ([30], [0]) and game.ratings()[2].is_jammed
 }
 
 test "at every crate and zoom, each direction has its rating, and a bar that grows with the zoom" {

@@ -126,6 +126,13 @@ test "the beam starts at 0° even if that's jammed" {
   expect game.press("2\r").contains("Right! 150 points")
 }
 
+test "without a jam, no screen mentions one, and 30° is scanned" {
+  var game = start(7)
+  expect game.press("{right}{right} ").contains("profile 30°")
+  for keys in ["", "1c", "\rn" + "1\rn".repeat(7)] { expect not game.press(keys).contains("jam") }
+  expect game.press("").contains("start with --seed 7.")
+}
+
 test "a miss lists angles that avoid the jam" {
   var plain = start(7), jammed = start(7, jam: 1)
   expect plain.press("2\r").contains("Solvable at 15° 90° 150°")
