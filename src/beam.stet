@@ -21,6 +21,15 @@ pub fn direction(position: Position) -> Direction {
 
 pub fn degrees(position: Position) -> Int { position * degrees_per_step }
 
+// Returns none unless this is a multiple of 15 from 0 to 165.
+pub fn direction_at(angle: Int) -> Direction? {
+  claim (result is not none) == (0 <= angle <= 165 and angle % 15 == 0)
+  claim if result is some(found) { degrees(found) == angle }
+
+  if angle % degrees_per_step != 0 { return none }
+  Direction.of(angle / degrees_per_step)
+}
+
 // A square of a grid as the beam sees it, measured in squares from the grid's center.
 pub data Offset {
   across: F64,

@@ -7,15 +7,30 @@ import screen_io { ScreenIo }
 import terminal
 import extra/term_ui as ui
 import ./app { App }
+import ./beam { Direction }
 import ./shift
 import ./view
 
 // Scan a sealed crate from a few angles, and work out what's inside.
 data Options {
   seed: u32?,  // deal the same crates as another game with this seed
+  jam: Jam?,   // jam one direction for the whole shift: a multiple of 15 from 0 to 165
 }
 
-Options is cli.Cli { seed as "--seed N" }
+Options is cli.Cli { seed as "--seed N", jam as "--jam DEGREES" }
+
+// A direction, written in degrees.
+data Jam { direction: Direction }
+
+Jam is Shown {
+  fn text(self) -> Text { "{beam.degrees(@direction)}" }
+}
+
+Jam is FromText {
+  misfit = "has to be a multiple of 15 from 0 to 165"
+
+  fn read(text: Str) -> Jam? { Jam { direction: try beam.direction_at(try text.to_int()) } }
+}
 
 // How long the program has to finish after a signal such as SIGTERM.
 const time_to_stop = 5s
@@ -36,7 +51,7 @@ fn run_on_screen(edit app: App) -> ui.Ending {
 
 fn main() -> u8 {
   options = cli.read<Options>("crate") catch e { return cli.report(e) }
-  var app = App.new(options.seed else shift.fresh_seed())
+  var app = App.new(options.seed else shift.fresh_seed(), options.jam?.direction)
   ending = run_on_screen(edit app) catch e {
     return io.report(1, "crate: can't use the terminal: {e}")
   }

@@ -67,3 +67,32 @@ test "NO_COLOR asks for shading characters too" {
   Stdin.after(1s, "q")
   expect main() == 0 and Stdout.out.contains("░")
 }
+
+test "--jam jams that direction, with or without a seed" {
+  run_as_written()
+  degrees = each(0, 30, 165)
+  Env.arguments = ["--jam", "{degrees}"]
+  if each(true, false) { Env.arguments += ["--seed", "7"] }
+  Env.trusts_arguments = true  // The next test damages the arguments, without dealing a crate.
+  Stdin.after(1s, "q")
+  expect main() == 0 and Stdout.out.contains("{degrees}° jammed")
+}
+
+test "any other jam is refused before the game starts, with what's allowed" {
+  Env.arguments = ["--jam", each("20", "180", "-15", "x", "", "30.0", "99999999999999999990")]
+  Stdin.after(1s, "q")
+  expect main() == 2 and Stdout.out.is_empty()
+  expect Log.lines.any(line => line.contains("a multiple of 15 from 0 to 165"))
+}
+
+test "--help describes the jam" {
+  Env.arguments = ["--help"]
+
+  // Printing the help would end the test, as it does the program.
+  _ = cli.read<Options>("crate", prints_help: false) catch e {
+    expect e.help.any(line => "{line}".contains("--jam DEGREES  jam one direction"))
+    return
+  }
+
+  panic("it didn't ask for the help")
+}

@@ -1,5 +1,6 @@
 // Draws the screens that are only text: the help, and the report at the end of a shift.
 import extra/tui { Frame }
+import ./beam
 import ./layout { Layout }
 import ./paint
 import ./shift { Entry, Shift }
@@ -39,7 +40,8 @@ pub fn draw_report(edit frame: Frame, layout: Layout, shift: Shift) {
   lines.push(report_row("Total", "", "", "{shift.score()}"))
   lines.push("")
   lines.push("The depot rates you: {rank(shift.score())}.")
-  lines.push("To get these crates again, start with --seed {shift.seed}.")
+  jam_option = shift.round.jam().map(jam => " --jam {beam.degrees(jam)}") else ""
+  lines.push("To get these crates again, start with --seed {shift.seed}{jam_option}.")
   draw_page(edit frame, layout, "End of the shift", lines, "Enter new shift  q quit")
 }
 

@@ -23,7 +23,9 @@ pub fn show(edit app: App, has_colors: Bool) {
     match app.page {
       :crate => handle_crate(edit app)
       :help => if ui.is_pressed(:char('?')) or ui.is_pressed(:escape) { app.close_help() }
-      :report => if ui.is_pressed(:enter) { app = App.new(shift.fresh_seed()) }
+      :report => if ui.is_pressed(:enter) {
+        app = App.new(shift.fresh_seed(), app.shift.round.jam())
+      }
     }
 
     ui.canvas((edit frame) => draw(edit frame, layout, app))

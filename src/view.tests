@@ -302,6 +302,23 @@ test "each new shift from the report has a fresh seed" {
   expect seeds.size == 3
 }
 
+test "a jam lasts the whole shift, is named in the report, and is kept for the next shift" {
+  var game = start(7, jam: 9)
+  try_the_jam = "{up}{right.repeat(3)} "
+  for number in [1, 1, 2, 4, 4, 1, 3, 3] {
+    expect game.press(try_the_jam).contains("That direction is jammed")
+    _ = game.press("{number}\rn")
+  }
+
+  report = game.press("")
+  expect report.lines().any(line => line.words().list() == ["Total", "1775"])
+  expect report.contains("start with --seed 7 --jam 135.")
+
+  again = game.press("\r{try_the_jam}")
+  expect again.contains("Crate 1 of 8") and again.contains("135° jammed")
+  expect again.contains("That direction is jammed") and again.contains("Power ■ ■ ■")
+}
+
 type Choices = List<u8> where it.size <= 60
 
 test "no keys, at any size, break the game" (choices: Choices, wider: u8, taller: u8) {
