@@ -75,12 +75,15 @@ pub fn deal_with_jam(level: Level, jam: Direction?, seed: u32, edit rng: Rng) ->
     deal.calls.size == 1 and last deal returned dealt and result == dealt
   }
 
-  var crate = deal(level, edit rng)
+  crate = deal(level, edit rng)
   direction = jam else return crate
+  if crate.jammed(direction) is some(kept) { return kept }
+
+  // Any crate will do now, and dealing another is quicker than searching for new angles.
   var spares = random.stream(seed, 1 + Int(level))  // Stream 0 is the one that `rng` follows.
   loop {
-    if crate.jammed(direction) is some(solvable) { return solvable }
-    crate = deal(level, edit spares)
+    spare = deal(level, edit spares)
+    if not spare.plan.has(direction) { return Crate { ..spare, jam } }
   }
 }
 
