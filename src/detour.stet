@@ -47,7 +47,7 @@ pub fn find_plans(
       plan.size <= allowance
         and has_no_repeats(plan)
         and not plan.has(jam)
-        and fairness.singles_out(lineup, packing, plan, at)
+        and fairness.shows_up(lineup, packing, plan, at)
     }
   }
 

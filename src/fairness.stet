@@ -140,13 +140,27 @@ pub fn is_fair(lineup: [Item], packing: Contents, plan: [Direction]) -> Bool {
   true
 }
 
+pub spec fn shows_up(lineup: [Item], packing: Contents, plan: [Direction], at: Size) -> Bool {
+  at < lineup.size and every d in 0..lineup.size {
+    at == d
+      or visibly_separates(sighting(lineup[at], packing, plan), sighting(lineup[d], packing, plan))
+  }
+}
+
 // Returns whether these angles would show up the answer, if it's the item at this position.
 pub fn singles_out(lineup: [Item], packing: Contents, plan: [Direction], at: Size) -> Bool {
   require at < lineup.size
 
-  claim result == every d in 0..lineup.size {
-    at == d
-      or visibly_separates(sighting(lineup[at], packing, plan), sighting(lineup[d], packing, plan))
+  claim if result { shows_up(lineup, packing, plan, at) }
+
+  // Angles are only turned down for a decoy that they don't visibly separate from the answer.
+  spec seen = sighting(lineup[at], packing, plan)
+  claim if not result {
+    any d in 0..lineup.size {
+      at != d
+        and (not mostly_looks_right(seen, lineup[d])
+          or not visibly_separates(seen, sighting(lineup[d], packing, plan)))
+    }
   }
 
   answer = sighting(lineup[at], packing, plan)

@@ -20,7 +20,7 @@ pub type Crate {
   claim @answer < @lineup.size and 2 <= @lineup.size <= 4
 
   // Every crate can be solved within its allowance, and without the jammed direction.
-  claim @plan.size <= @allowance and fairness.singles_out(@lineup, @packing, @plan, @answer)
+  claim @plan.size <= @allowance and fairness.shows_up(@lineup, @packing, @plan, @answer)
   claim every direction in @plan { direction != @jam }
 
   // Without a jam, the same angles would work whichever item was the answer.
