@@ -1,7 +1,6 @@
-// Plays a whole shift in the built program, PROGRAM, on a large terminal.
+// Plays whole shifts in the built program, PROGRAM, on a large terminal.
 import exec
 import net
-import settings
 import tasks
 import extra/tui
 
@@ -16,8 +15,9 @@ fn wait_for(terminal: net.Conn, edit screen: tui.Pane, text: Str) {
   }
 }
 
-fn main() {
-  program = settings.program("PROGRAM") else panic("PROGRAM isn't set")
+// At each crate, this tries to scan at 90°, and expects to see `outcome`, and that direction with
+// `marks` on the light table.
+fn play(program: exec.Command, outcome: Str, marks: Str) {
   options = exec.Start {
     input: :terminal,
     output: :terminal,
@@ -32,9 +32,9 @@ fn main() {
   for number in 1..=8 {
     wait_for(terminal, edit screen, "Crate {number} of 8")
     terminal.add(" \x1b[A ".bytes)
-    wait_for(terminal, edit screen, "profile 90°")
+    wait_for(terminal, edit screen, outcome)
     terminal.add("1c".bytes)
-    wait_for(terminal, edit screen, ">* 90°")
+    wait_for(terminal, edit screen, "{marks} 90°")
     terminal.add("\txxx".bytes)
     wait_for(terminal, edit screen, "x [2]")
     terminal.add("\r".bytes)
@@ -48,4 +48,12 @@ fn main() {
   // Read to the end, since it can't end while the terminal's buffer is full.
   while tasks.limit_waits(10s, () => terminal.next()) is not none {}
   if not exec.wait_for_end(child) is :exited(0) { panic("it didn't end cleanly") }
+}
+
+fn main() {
+  program = Env.get("PROGRAM") else panic("PROGRAM isn't set")
+  play("{program}", "profile 90°", ">*")
+
+  // This shift's third crate took the longest to deal, of 500 seeds with every jam.
+  play("{program} --seed 195 --jam 90", "That direction is jammed", ">!")
 }
