@@ -1,7 +1,7 @@
 # Notes
 
 ## Open questions about the spec
-- **What should happen to a crate that the jam makes unsolvable?** The jam's ticket says that a seed deals the same crates with and without it. But some crates can't be solved without the jammed direction, such as the first of `--seed 4 --jam 90`. Rule 2 outranks the ticket, so just those crates are replaced, as "The jam" says below. That's about one crate in a hundred, nearly always with 90° jammed. Scores of such a shift don't compare exactly, and the screen doesn't say so. Is that what the owner wants?
+- **What should happen to a crate that the jam makes unsolvable?** The jam's ticket says that a seed deals the same crates with and without it. But some crates can't be solved without the jammed direction, such as the first of `--seed 4 --jam 90`. Rule 2 outranks the ticket, so just those crates are replaced, as "The jam" says below. That's about one crate a shift with 90° jammed, and rare with any other jam. Scores of such a shift don't compare exactly, and the screen doesn't say so. Is that what the owner wants?
 
 ## Rules that must always hold
 1. The picture shows only what my scans measured. Nothing else on the screen gives the answer away before I open the crate.
