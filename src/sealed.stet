@@ -75,6 +75,13 @@ pub fn deal_with_jam(level: Level, jam: Direction?, seed: u32, edit rng: Rng) ->
     deal.calls.size == 1 and last deal returned dealt and result == dealt
   }
 
+  // With one, `jammed` alone decides whether the crate is replaced.
+  claim if jam is not none {
+    Crate.jammed.calls.size == 1
+      and last Crate.jammed returned outcome
+      and (outcome is none) == (deal.calls.size > 1)
+  }
+
   crate = deal(level, edit rng)
   direction = jam else return crate
   if crate.jammed(direction) is some(kept) { return kept }
