@@ -33,32 +33,36 @@ Below them, each direction is rated for how well it parts the pair. At 100% none
 A seed deals the same crates with the same power as without the jam, so scores can be compared. The exception is a crate whose lineup has an item that couldn't be found without the jammed direction. That crate is replaced by another of its level, and the rest of the shift stays the same. Over 500 seeds, `--jam 90` replaced about one crate a shift, `--jam 0` one in 17 shifts, and the other jams hardly any.
 
 ## What's proved
-- **The pictures.** A crate's two pictures are worked out from the scans taken and nothing else, and opening the crate doesn't change them. What the smear and the filter make of the scans is only tested.
-- **The secret.** If two sealed crates differ only in the answer, the packing, the checked angles and the seed, and their scans agree, the crate's screen is drawn the same, with the lineup or the light table, at any size and with or without colors. The answer is the last thing that a deal draws, and is drawn from the whole lineup. The proof is about drawing one screen: that the keys and timers store nothing of the answer is only tested.
-- **The scans.** Each scan is of the contents that the opened crate reports. Each ray gets just the cells that cast a shadow on it, and the rays add up to all of the material, with none lost or counted twice. Where the shadows fall is only tested.
-- **The power.** A crate starts with the power that its level promises, which is never overdrawn or spent twice on one direction. A scan is taken along the beam, and a new direction is never refused while the crate is sealed and there's power, unless it's jammed.
-- **The jam.** No scan is ever taken along the jammed direction, from either side. Trying changes nothing of the game, and the jam is given as the reason even when there's no power. Every crate of a shift has the same jam, and without one the deal is an ordinary deal. Whether a crate is replaced doesn't depend on its answer. That the other crates stay the same, that the screen shows the jam, and that a new shift keeps it are only tested.
-- **The score.** The item that's named is the one that was picked. Only the first guess counts, and a crate is scored once. The right name adds 100 and 25 for each unused scan, and a miss adds 0.
-- **The light table.** Opening it, closing it, Tab and striking out change only the rival, the strikes and the message. So they leave the power, the picture, the score and the pick alone. It's only open on a sealed crate, with two different candidates, and neither the pick nor the rival is ever struck out. Each new rival is the next that could be one, going round, and there's one whenever there can be. A strike hits only the rival, and a pick restores only itself. The next crate has the table shut and nothing struck out.
-- **The ratings.** A direction is rated 0 exactly when the pair, each alone in a crate, would give the same profile. The other percentages, and that the screen lists the right pair's, are only tested.
-- **The shift.** Only an open crate can be left. The next is dealt for the next level, sealed and unscanned, with two to four items in its lineup. After the eighth comes the report.
+- **The pictures.** The raw smear and the sharpened picture are worked out from your scans and nothing else. Opening the crate doesn't change them.
+- **The secret.** A sealed crate's screen shows nothing of the answer or the packing but what your scans measured. That holds with the lineup or the light table, at any size, and with or without colors. The proof covers the drawing. That earlier keys and timers leave no trace of the answer is only tested.
+- **The scans.** A scan measures the same contents that you find on opening the crate. Its rays add up to all of the material, with none lost or counted twice. Which rays cross which cells is only tested.
+- **The power.** A crate starts with the power that its level promises. You can't overdraw it, or pay twice for one direction. While the crate is sealed and there's power, you can always scan along the beam, unless that direction is jammed or already scanned.
+- **The jam.** No scan is ever taken along the jammed direction, from either side. Trying costs nothing, and the jam is given as the reason even when there's no power. The jam lasts the whole shift. Whether a crate is replaced doesn't depend on its answer, and without a jam none is. That the other crates stay the same, and that a new shift keeps the jam, are only tested.
+- **The score.** Opening the crate names your pick. Only the first guess counts, and a crate is scored once. The right name adds 100, and 25 for each unused scan. A miss adds 0.
+- **The light table.** Comparing and striking out never change your power, picture, score or pick. The table is only open on a sealed crate, with two different candidates, neither of them struck out. Each new rival is the next in the lineup, going round, past your pick and anything struck out. A strike hits only the rival, and a pick restores only itself.
+- **The ratings.** A direction is rated 0 exactly when the pair, each alone in a crate, would give the same profile. The other percentages are only tested.
+- **The shift.** Only scanning, opening the crate and moving on change your scans, your score or the crate. You can only move on from an open crate. The next is of the next level, sealed and unscanned, with two to four candidates, the table shut and nothing struck out. After the eighth comes the report.
 
-These proofs start at the actions in src/app.stet, and are about calls that return. Of those actions, only scanning, opening the crate and moving on change the game. Which key does which action is only tested.
+The proofs leave these out:
+- **The keys and the screen.** It's only tested that each key and option does the right thing, and that the screen shows the right picture, numbers and messages. So is the rule that swinging, scanning, the filter and the help leave your pick and strikes alone.
+- **The odds.** The answer is drawn from the whole lineup, after the crate has passed the check below. But it isn't proved that each candidate is equally likely. Tests check that roughly, and not for a crate that a jam brings in as a replacement.
+- **Crashes and hangs.** The proofs don't rule them out.
 
-A crate's answer is also a private field. package.stet lets only src/round.stet scan or open the crate, and keeps the modules that draw from scanning, naming or dealing on a copy of the game. src/view.stet is let off, since it handles the keys as well as choosing the screen.
+The compiler also keeps the drawing code away from the answer. By the limits in package.stet, that code can't scan or open a crate, or play on a copy of the game. The exception is src/view.stet, which handles the keys as well as choosing the screen.
 
 ## What's checked at run time
-Before each deal, the game searches for angles within the allowance that visibly separate every item in the lineup from every other, and draws another crate if it finds none. If those angles include a jammed one, it searches every other choice, for each item in turn, and replaces the crate if some item has none. It's proved that:
-- no crate skips this check.
-- with a jam, the angles avoid it, and visibly separate the answer from every decoy.
-- the check is exactly the rule in NOTES.md, with its patch of two by two and its three quarters of the disputed cells.
-- a player can take every one of those angles, and taken in the order listed, they give the sharpened picture that the check judged.
-- without colors, where two pixels share a character, a light one still looks solid and a dark one empty. That the check's shades get those tones is only tested.
+Before it deals a crate, the game looks for one choice of angles, within your power, that visibly separates every candidate from every other. If it finds none, it draws another crate. If those angles include the jammed one, it looks for new ones for each candidate in turn, and replaces the crate if some candidate has none. So with a jam, the angles that work may depend on which candidate is inside.
 
-It's only tested that another order gives the same picture, that a deal finishes, and that the jam's search misses no choice of angles. Of 24,000 deals, the slowest took under a quarter of a second. With a jam, the slowest of 48,000 took a second and a half, and 16 took over a second. Nothing checks that the rule's figures are what a person would call visible.
+It's proved that:
+- every crate has angles within your power, none of them jammed, that visibly separate the answer from every decoy. Without a jam, the same angles would work whichever candidate was inside.
+- "visibly separates" is exactly the rule in NOTES.md. Nothing checks that a person would call that visible.
+- you can scan at all of those angles. In the order listed, they give the very picture that the check judged, which is the sharpened one.
+- without colors, the character that's chosen for two cells keeps a light one looking solid and a dark one empty. That the check's shades count as light and dark there is only tested.
+
+It's only tested that another order of scans gives the same picture, that a deal finishes, and that the jam's search misses no choice of angles. Of 24,000 deals, the slowest took under a quarter of a second. With a jam, the slowest of 48,000 took a second and a half, and 16 took over a second.
 
 ## What's only tested
-- That every cell's shadow falls on the rays that cover it, in every direction.
+- That each cell counts toward the rays that cross it, in every direction.
 - That the picture has streaks and ghosts, sharpens with more angles, and has the right scale, and that each shade is lighter than the one before.
 - That a player who matches silhouettes to the picture, at the checked angles, finds the answer, and that without colors three quarters of the disputed cells still look right.
 - The items' shapes, which the claims take as given, and that scrap keeps clear of them.
