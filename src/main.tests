@@ -91,6 +91,7 @@ test "--help describes the jam" {
   // Printing the help would end the test, as it does the program.
   _ = cli.read<Options>("crate", prints_help: false) catch e {
     expect e.help.any(line => "{line}".contains("--jam DEGREES  jam one direction"))
+    expect e.help.any(line => "{line}".contains("may replace a crate that couldn't be solved"))
     return
   }
 

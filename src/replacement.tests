@@ -1,0 +1,75 @@
+// Tests what the player is told about a crate that the jam replaced.
+import ./game { Game, start }
+
+const notice = "This crate was replaced because of the jam."
+const footnote = "* Replaced: not the crate that this seed deals without the jam."
+
+// Names these items, with no scans. Returns the numbers of the crates that arrived with the notice.
+fn play_shift(edit game: Game, picks: [Int]) -> List<Int> {
+  var announced = List<Int>()
+  for at, pick in picks {
+    if game.press("").contains(notice) { announced.push(at + 1) }
+    _ = game.press("{pick}\rn")
+  }
+
+  announced
+}
+
+// Returns the titles of the report's rows that have a mark.
+fn marked_rows(report: Str) -> List<Text> {
+  report.lines().filter(line => line.trim() != footnote).filter_map(line => {
+    (title, some(_)) = line.cut('*') else return none
+    Text(title.trim())
+  })
+}
+
+test "a replaced crate arrives with a notice, and is marked in the report even if it's missed" {
+  var game = start(4, jam: 6)
+  arrival = game.press("")
+  expect arrival.contains("[1] kettle Mk 2") and arrival.contains("[2] anchor Mk 1")
+  expect arrival.lines()[0].words().list().join(" ")
+    == "Crate 1 of 8: First day Power ■ ■ ■ 90° jammed Score 0"
+  expect arrival.lines()[23].trim()
+    == "←→ swing  Space scan  1-2 pick  c compare  Enter open  f filter  ? help  q quit"
+  expect play_shift(edit game, [1; 8]) == [1]
+
+  report = game.press("")
+  rows = report.lines().map(line => line.words().list().join(" "))
+  expect marked_rows(report) == ["First day"] and rows.has(footnote)
+  expect rows.has("First day * anchor Mk 1 0 of 3 missed") and rows.has("Total 225")
+  expect report.contains("start with --seed 4 --jam 90.")
+}
+
+test "without colors, each replaced crate has its notice and its mark" {
+  var game = start(7, jam: 6)
+  game.has_colors = false
+  expect play_shift(edit game, [2, 3, 2, 4, 4, 1, 3, 3]) == [1, 2, 5]
+
+  report = game.press("")
+  expect marked_rows(report) == ["First day", "Odds and ends", "Loose bolts"]
+  expect report.lines().any(line => line.words().list() == ["Total", "1775"])
+}
+
+test "a crate that's kept with other angles has no notice and no mark" {
+  var game = start(15, jam: 6), plain = start(15), missed = game.moved_to((80, 24))
+  expect game.press("").contains("[1] kettle Mk 3") and game.press("").contains("[2] anchor Mk 2")
+  expect missed.press("1\r").lines().any(line => line.trim().ends_with("Solvable at 0° 45°"))
+  expect plain.press("1\r").contains("A miss") and plain.peek().plan.has(6)
+  expect play_shift(edit game, [1; 8]).is_empty()
+
+  report = game.press("")
+  expect not report.contains("*") and not report.lower_ascii().contains("replace")
+}
+
+test "without a jam, no screen of a shift speaks of one, or of a replacement" {
+  var game = start(4)
+  expect game.press("").contains("[1] kettle Mk 2") and game.press("").contains("[2] anchor Mk 4")
+  for _ in 1..=8 {
+    for keys in ["", "?", "? ", "1c", "\r", "n"] {
+      screen = game.press(keys).lower_ascii()
+      expect not screen.contains("jam") and not screen.contains("replace")
+    }
+  }
+
+  expect game.press("").contains("End of the shift") and not game.press("").contains("*")
+}
