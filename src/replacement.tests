@@ -1,4 +1,5 @@
 // Tests what the player is told about a crate that the jam replaced.
+import ./beam { Direction }
 import ./game { Game, start }
 
 const notice = "This crate was replaced because of the jam."
@@ -72,4 +73,60 @@ test "without a jam, no screen of a shift speaks of one, or of a replacement" {
   }
 
   expect game.press("").contains("End of the shift") and not game.press("").contains("*")
+}
+
+// Plays a shift beside the same seed with no jam, and expects to be told of exactly the crates that
+// differ. It goes by what's in them, and never asks the deal what it did.
+fn expect_told_of_differences(edit game: Game, picks: [u8]) {
+  var plain = start(game.app.shift.seed), differing = List<Text>()
+  for pick in picks {
+    (lineup, title) = (copy game.app.shift.round.lineup(), game.app.shift.level.title)
+    differs =
+      lineup != plain.app.shift.round.lineup() or game.peek().contents != plain.peek().contents
+    if differs { differing.push(title) }
+
+    for screen in [game.press(""), game.settle().text()] {
+      expect screen.contains(notice) == differs and screen.contains("replace") == differs
+    }
+
+    _ = game.press("{1 + pick % lineup.size}\rn")
+    _ = plain.press("1\rn")
+  }
+
+  report = game.press("")
+  expect marked_rows(report) == differing
+  expect report.count(footnote) == if differing.is_empty() { 0 } else { 1 }
+  expect_columns_lined_up(report, game.app.shift.log.map(entry => entry.contents.name()))
+}
+
+fn expect_columns_lined_up(report: Str, contents: [Text]) {
+  lines = report.lines().map(line => Text(line.trim_end()))
+  top = lines.find_where(line => line.ends_with("Points")) else panic("there's no heading")
+  for at, name in contents {
+    (heading, row) = (lines[top], lines[top + 2 + at])
+    expect row.skip(0, " ") == heading.skip(0, " ") and row.size == heading.size
+    expect row.find_bytes(name) == heading.find_bytes("Inside")
+    expect row.find_bytes(" of ") == heading.find_bytes("Scans")
+  }
+}
+
+test "a crate is called replaced exactly when it isn't the one that's dealt without the jam" (
+  seed: u32,
+  other_jam: Direction?,
+  picks: [u8; 8],
+  has_colors: Bool,
+) {
+  set_time_limit(120s)
+  var game = start(seed, jam: other_jam else 6)  // Only 90° replaces many crates.
+  game.has_colors = has_colors
+  expect_told_of_differences(edit game, picks)
+}
+
+test "a new shift has its own notices and marks, and none from the last" {
+  set_time_limit(120s)
+  var game = start(7, jam: 6)
+  for _ in 0..2 {
+    expect_told_of_differences(edit game, [0; 8])
+    expect game.press("\r").contains("Crate 1 of 8")
+  }
 }
