@@ -1,7 +1,7 @@
 # Notes
 
 ## Open questions about the spec
-- **What should happen to a crate that the jam makes unsolvable?** The jam's ticket says that a seed deals the same crates with and without it. But some crates can't be solved without the jammed direction, such as the first of `--seed 4 --jam 90`. Rule 2 outranks the ticket, so just those crates are replaced, as "The jam" says below. That's about one crate a shift with 90° jammed, and rare with any other jam. Scores of such a shift don't compare exactly, and the screen doesn't say so. Is that what the owner wants?
+None.
 
 ## Rules that must always hold
 1. The picture shows only what my scans measured. Nothing else on the screen gives the answer away before I open the crate.
@@ -15,6 +15,7 @@
 9. A direction is rated 0 exactly when the pair, each alone in a crate, would give the same profile.
 10. No scan is ever taken along a jammed direction, and trying costs me nothing.
 11. Without `--jam`, nothing is jammed, no crate is replaced, and no screen mentions a jam.
+12. A crate is called replaced, on arriving and in the report, exactly when the jam replaced it. Being told so gives nothing of the answer away.
 
 ## Other rules
 - "Visibly separates" means two things at once: the picture would look plainly different with the decoy in the crate, and the picture that the player does get looks more like the answer than the decoy. The owner has settled on the figures below, though they let through some hard pictures, and all but rule out padlocks in the last two crates.
@@ -49,4 +50,6 @@
 - The top line names the jammed direction. The light table still rates it, and marks it with `!`, which is then in the legend. The report's line on replaying has the `--jam`.
 - A seed deals the same crates as without the jam, with the same power and scoring, so long as each item of the lineup could be told from the rest by some angles that aren't jammed. Each item may need different angles, and fewer than the allowance will do.
 - Any other crate is replaced by one of the same level and power, which the seed and the jam decide. The crates after it stay the same. It's replaced even if its real answer could have been found, or else keeping it would hint at the answer (rule 1).
+- A replacement says so on the message line, until my first scan or pick. A refused key's message takes its place for as long as that shows.
+- The report has a `*` after the title of each replacement, and one line below the total that explains it. With no replacement, it has neither. A crate that's kept with other angles isn't a replacement.
 - The angles that are listed after a miss never include the jammed one.

@@ -124,6 +124,10 @@ fn advice(app: App) -> Text {
     return "Enter names the {round.lineup()[choice].name()} and opens the crate, for {stake} points."
   }
 
+  if round.scans.is_empty() and round.is_replacement() {
+    return "This crate was replaced because of the jam. Aim, and press Space to scan."
+  }
+
   if round.scans.is_empty() {
     return "Swing the beam with the arrows, and press Space to scan."
   }

@@ -13,8 +13,12 @@ import ./view
 
 // Scan a sealed crate from a few angles, and work out what's inside.
 data Options {
-  seed: u32?,  // deal the same crates as another game with this seed
-  jam: Jam?,   // jam one direction for the whole shift: a multiple of 15 from 0 to 165
+  // deal the same crates as another game with this seed
+  seed: u32?,
+  // jam one direction for the whole shift:
+  // a multiple of 15 from 0 to 165.
+  // A jam may replace a crate that couldn't be solved with it.
+  jam: Jam?,
 }
 
 Options is cli.Cli { seed as "--seed N", jam as "--jam DEGREES" }

@@ -92,6 +92,7 @@ test "--help describes the jam" {
   _ = cli.read<Options>("crate", prints_help: false) catch e {
     expect e.help.any(line => "{line}".contains("--jam DEGREES  jam one direction"))
     expect e.help.any(line => "{line}".contains("may replace a crate that couldn't be solved"))
+    expect e.help.all(line => "{line}".char_count() <= 80)
     return
   }
 

@@ -39,6 +39,11 @@ pub fn draw_report(edit frame: Frame, layout: Layout, shift: Shift) {
   lines.push("")
   lines.push(report_row("Total", "", "", "{shift.score()}"))
   lines.push("")
+  if shift.log.any(entry => entry.is_replacement) {
+    lines.push("* Replaced: not the crate that this seed deals without the jam.")
+    lines.push("")
+  }
+
   lines.push("The depot rates you: {rank(shift.score())}.")
   jam_option = shift.round.jam().map(jam => " --jam {beam.degrees(jam)}") else ""
   lines.push("To get these crates again, start with --seed {shift.seed}{jam_option}.")
@@ -48,7 +53,8 @@ pub fn draw_report(edit frame: Frame, layout: Layout, shift: Shift) {
 fn entry_row(entry: Entry) -> Text {
   scans = "{entry.scans_used} of {entry.level.allowance}"
   points = if entry.points == 0 { "missed" } else { "{entry.points}" }
-  report_row(entry.level.title, entry.contents.name(), scans, points)
+  mark = if entry.is_replacement { " *" } else { "" }
+  report_row("{entry.level.title}{mark}", entry.contents.name(), scans, points)
 }
 
 fn report_row(crate: Str, contents: Str, scans: Str, points: Str) -> Text {

@@ -1,6 +1,6 @@
 // Tests what the player is told about a crate that the jam replaced.
 import ./beam { Direction }
-import ./game { Game, start }
+import ./game { Game, right, start }
 
 const notice = "This crate was replaced because of the jam."
 const footnote = "* Replaced: not the crate that this seed deals without the jam."
@@ -73,6 +73,17 @@ test "without a jam, no screen of a shift speaks of one, or of a replacement" {
   }
 
   expect game.press("").contains("End of the shift") and not game.press("").contains("*")
+}
+
+test "the notice outlasts waiting, a resize, the help and swinging, until a scan or a pick" {
+  var game = start(4, size: (79, 24), jam: 6)
+  _ = game.press(" 1")
+  game.session.resize((80, 24))
+  expect game.wait(2s).text().contains(notice)
+  expect game.press("??f{right}").contains(notice)
+  expect game.press("c").contains("Pick by number first")
+  expect game.press(right).contains(notice)
+  expect not game.press(each(" ", "1")).contains(notice)
 }
 
 // Plays a shift beside the same seed with no jam, and expects to be told of exactly the crates that

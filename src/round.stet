@@ -57,11 +57,14 @@ pub spec fn Round.differs_only_in_secrets(self, other: Round) -> Bool {
     and @crate.lineup == other.crate.lineup
     and @crate.allowance == other.crate.allowance
     and @crate.jam == other.crate.jam
+    and @crate.is_replacement == other.crate.is_replacement
 }
 
 pub fn Round.lineup(self) -> [Item] { @crate.lineup }
 
 pub fn Round.jam(self) -> Direction? { @crate.jam }
+
+pub fn Round.is_replacement(self) -> Bool { @crate.is_replacement }
 
 pub fn Round.scans_left(self) -> Int { @crate.allowance - @scans.size }
 

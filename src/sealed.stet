@@ -13,6 +13,8 @@ pub type Crate {
   pub readonly lineup: List<Item>,
   pub readonly allowance: Allowance,
   pub readonly jam: Direction? = none,  // The direction that it can't be scanned along.
+  // Whether it stands in for one that the jam ruled out.
+  pub readonly is_replacement: Bool = false,
   packing: Contents,
   answer: Size,  // A position in the lineup.
   plan: List<Direction>,
@@ -25,6 +27,9 @@ pub type Crate {
 
   // Without a jam, the same angles would work whichever item was the answer.
   claim if @jam is none { fairness.is_fair(@lineup, @packing, @plan) }
+
+  // Only a jam replaces a crate.
+  claim if @is_replacement { @jam is not none }
 
   // A repeated scan is refused, so a plan that relied on one couldn't be followed.
   claim has_no_repeats(@plan)
@@ -68,7 +73,10 @@ pub fn deal_with_jam(level: Level, jam: Direction?, seed: u32, edit rng: Rng) ->
   claim result.allowance == level.allowance and result.lineup.size == level.kinds * level.models
   claim result.jam == jam
   claim last deal(level: level) returned dealt
-    and result == Crate { ..dealt, jam, plan: result.plan }
+    and result == Crate { ..dealt, jam, plan: result.plan, is_replacement: result.is_replacement }
+
+  // It's called a replacement exactly when it isn't the first crate that was dealt.
+  claim result.is_replacement == (deal.calls.size > 1)
 
   // Without a jam, it's an ordinary deal.
   claim if jam is none {
@@ -90,7 +98,7 @@ pub fn deal_with_jam(level: Level, jam: Direction?, seed: u32, edit rng: Rng) ->
   var spares = random.stream(seed, 1 + Int(level))  // Stream 0 is the one that `rng` follows.
   loop {
     spare = deal(level, edit spares)
-    if not spare.plan.has(direction) { return Crate { ..spare, jam } }
+    if not spare.plan.has(direction) { return Crate { ..spare, jam, is_replacement: true } }
   }
 }
 

@@ -7,7 +7,7 @@ import ./round { Round, ScanOutcome }
 import ./sealed
 
 // How an opened crate went.
-pub data Entry { level: Level, contents: Item, scans_used: Size, points: Int }
+pub data Entry { level: Level, contents: Item, scans_used: Size, points: Int, is_replacement: Bool }
 
 pub type Shift {
   pub readonly seed: u32,
@@ -85,6 +85,7 @@ pub fn Shift.name(edit self, choice: Size) {
     @score() == (old self).score() + (if choice == answer { 100 + 25 * saved } else { 0 })
       and @log[@log.size - 1].contents == @round.lineup()[answer]
       and @log[@log.size - 1].scans_used == @round.scans.size
+      and @log[@log.size - 1].is_replacement == @round.dealt().is_replacement
   }
 
   // A crate is scored when it's opened, and never again.
@@ -105,6 +106,7 @@ pub fn Shift.name(edit self, choice: Size) {
     contents: @round.lineup()[truth.answer],
     scans_used: @round.scans.size,
     points: @round.points(),
+    is_replacement: @round.is_replacement(),
   })
 }
 
