@@ -61,6 +61,13 @@ test "with a jam too, games whose scans agree look the same until the crate is o
   expect_secret_kept(every_crate(2, jam: 6), at_the_table[..] + ["{down}{down} ", "{down} "])
 }
 
+test "replacements whose scans agree look the same until the crate is opened" {
+  set_time_limit(120s)
+  replacements = every_crate(7, jam: 6).filter(game => game.app.shift.round.is_replacement())
+  expect replacements.size == 3
+  expect_secret_kept(replacements, at_the_lineup)
+}
+
 fn expect_secret_kept(crates: [Game], play: [Text]) {
   for at, dealt in crates {
     var plays = List<List<List<List<tui.Run>>>>(), verdicts = Set<Text>()

@@ -90,6 +90,13 @@ pub fn deal_with_jam(level: Level, jam: Direction?, seed: u32, edit rng: Rng) ->
       and (outcome is none) == (deal.calls.size > 1)
   }
 
+  // A spare is taken or passed over by its checked angles alone, and never by its answer. So the
+  // player can be told that it's a replacement.
+  claim if result.is_replacement { last deal returned taken and result.plan == taken.plan }
+  claim before deal(_, _) {
+    deal.calls.size < 2 or (last deal returned passed and passed.plan.any(angle => angle == jam))
+  }
+
   crate = deal(level, edit rng)
   direction = jam else return crate
   if crate.jammed(direction) is some(kept) { return kept }

@@ -85,6 +85,17 @@ test "a crate is replaced if any item of its lineup needs the jammed direction" 
   expect Crate { ..plain, answer: 1 - plain.answer }.jammed(6) is none
 }
 
+test "either item can be a replacement's answer, whichever was in the crate that it replaced" {
+  set_time_limit(120s)
+  var answers = Set<(Size, Size)>()
+  for seed in 0..40 {
+    (plain, jammed) = (first_crate(u32(seed), none), first_crate(u32(seed), 6))
+    if jammed.is_replacement { answers.add((plain.answer, jammed.answer)) }
+  }
+
+  expect answers.size == 4
+}
+
 // Returns a crate that scans alike whatever its answer is, since its packing is solid wherever an
 // item could be. It would never be dealt.
 pub fn disguised(crate: Crate, answer: Size) -> Crate {
