@@ -319,6 +319,27 @@ test "a jam lasts the whole shift, is named in the report, and is kept for the n
   expect again.contains("That direction is jammed") and again.contains("Power ■ ■ ■")
 }
 
+test "a line feed opens the crate once there's a pick, and then leaves it open" {
+  var game = start(7)
+  sealed = game.press("")
+  expect game.press("\n") == sealed
+
+  opened = game.press("1\n")
+  expect opened.contains("Right! 175 points")
+  expect opened.contains("Crate 1 of 8") and opened.contains("Score 175")
+  expect game.press("\n") == opened
+}
+
+test "a line feed leaves the help up, and starts a new shift from the report" {
+  var game = start(7)
+  (picked, help) = (game.press("1"), game.press("?"))
+  expect game.press("\n") == help and game.press("?") == picked
+  expect game.press("1\rn".repeat(8)).contains("End of the shift")
+
+  again = game.press("\n")
+  expect again.contains("Crate 1 of 8") and again.contains("Score 0")
+}
+
 type Choices = List<u8> where it.size <= 60
 
 test "no keys, at any size, break the game" (choices: Choices, wider: u8, taller: u8) {
