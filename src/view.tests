@@ -1,7 +1,9 @@
+import clock { FakeRandom }
 import ./game { Game, down, every_crate, left, right, sizes, start, up }
 import ./grid
 import ./picture
 import ./readback
+import ./round
 import ./scan
 import ./scanner_view
 import ./truth_view
@@ -342,14 +344,64 @@ test "a line feed leaves the help up, and starts a new shift from the report" {
 
 type Choices = List<u8> where it.size <= 60
 
+// Sends one of the keys that the screen listens for, other than q.
+fn send_active_event(edit game: Game, choice: u8) {
+  events = game.session.active_events().filter(event => event is not :key(:char('q'), _))
+  game.session.send_event(events[choice % events.size])
+}
+
 test "no keys, at any size, break the game" (choices: Choices, wider: u8, taller: u8) {
   var game = start(size: (80 + wider % 50, 24 + taller % 20))
   _ = game.render()
   for choice in choices {
-    events = game.session.active_events().filter(event => event is not :key(:char('q'), _))
-    game.session.send_event(events[choice % events.size])
+    send_active_event(edit game, choice)
     game.session.advance(100ms)
     expect game.render().text().contains("q quit")
+  }
+}
+
+// The round is here because the help would hide a change to it.
+data Outcome { screen: List<List<tui.Run>>, round: round.Round, has_quit: Bool }
+
+// Presses this key in a copy of the game, on a terminal of this size, and then looks at it on one
+// that's large enough. A new shift gets the same seed each time.
+fn outcome_of(key: Str, game: Game, size: (Int, Int)) -> Outcome {
+  var twin = game.moved_to(size)
+  with Random = FakeRandom.new() { _ = twin.press(key) }
+  twin.session.resize((80, 24))
+  screen = twin.render().runs()
+  Outcome { screen, round: twin.app.shift.round, has_quit: twin.session.has_quit() }
+}
+
+fn expect_line_feed_is_enter(game: Game) {
+  for size in [(80, 24), (79, 24)] {
+    expect outcome_of("\n", game, size) == outcome_of("\r", game, size)
+  }
+}
+
+test "a line feed and Enter do the same on every kind of screen, all through a shift" {
+  set_time_limit(120s)
+  var game = start(7)
+  for _ in 1..=8 {
+    for keys in [" ", "1", "?", "?c", "\r", "?", "?n"] {
+      _ = game.press(keys)
+      expect_line_feed_is_enter(game)
+    }
+  }
+
+  expect game.app.page is :report
+}
+
+type FewChoices = List<u8> where it.size <= 20
+
+test "after any keys, a line feed and Enter do the same" (choices: FewChoices) {
+  set_time_limit(120s)
+  var game = start()
+  _ = game.render()
+  for choice in choices {
+    send_active_event(edit game, choice)
+    _ = game.render()
+    expect_line_feed_is_enter(game)
   }
 }
 
