@@ -16,6 +16,7 @@ None.
 10. No scan is ever taken along a jammed direction, and trying costs me nothing.
 11. Without `--jam`, nothing is jammed, no crate is replaced, and no screen mentions a jam.
 12. A crate is called replaced, on arriving and in the report, exactly when the jam replaced it. Being told so gives nothing of the answer away.
+13. A line feed and Enter always do the same thing.
 
 ## Other rules
 - "Visibly separates" means two things at once: the picture would look plainly different with the decoy in the crate, and the picture that the player does get looks more like the answer than the decoy. The owner has settled on the figures below, though they let through some hard pictures, and all but rule out padlocks in the last two crates.

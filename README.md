@@ -22,6 +22,8 @@ It needs a terminal of at least 80 by 24, and looks best with 256 colors.
 | n | Go on to the next crate |
 | ?, q | Show the help, quit |
 
+A line feed counts as Enter. Ctrl-J sends one, and so does the keypad's Enter inside tmux.
+
 ## The light table
 It shows the pick beside a rival. Cells that both fill are plain, and a cell that only one fills has the picture's shade at that place. So the real item tends to look whole, and the other to have parts missing. The table never gives a verdict, and costs nothing.
 

@@ -23,13 +23,16 @@ pub fn show(edit app: App, has_colors: Bool) {
     match app.page {
       :crate => handle_crate(edit app)
       :help => if ui.is_pressed(:char('?')) or ui.is_pressed(:escape) { app.close_help() }
-      :report => if ui.is_pressed(:enter) {
-        app = App.new(shift.fresh_seed(), app.shift.round.jam())
-      }
+      :report => if is_enter_pressed() { app = App.new(shift.fresh_seed(), app.shift.round.jam()) }
     }
 
     ui.canvas((edit frame) => draw(edit frame, layout, app))
   })
+}
+
+// Inside tmux, the keypad's Enter arrives as a line feed, which is read as Ctrl-J.
+fn is_enter_pressed() -> Bool {
+  ui.is_pressed(:enter) or ui.is_pressed(:char('j'), mods: :ctrl)
 }
 
 fn ask_for_room(columns: Int, rows: Int) {
@@ -52,7 +55,7 @@ fn handle_sealed_crate(edit app: App) {
   if ui.is_pressed(:up) { app.swing(quarter_turn) }
   if ui.is_pressed(:down) { app.swing(-quarter_turn) }
   if ui.is_pressed(:char(' ')) { app.take_scan() }
-  if ui.is_pressed(:enter) { app.open_crate() }
+  if is_enter_pressed() { app.open_crate() }
   for at, digit in ['1', '2', '3', '4'] {
     if ui.is_pressed(:char(digit)) { app.choose(at) }
   }
