@@ -1,4 +1,4 @@
-// Plays whole shifts in the built program, PROGRAM, on a large terminal.
+// Plays whole shifts in the built program, PROGRAM, on a large terminal, and reads its --help.
 import exec
 import net
 import tasks
@@ -16,8 +16,8 @@ fn wait_for(terminal: net.Conn, edit screen: tui.Pane, text: Str) {
 }
 
 // At each crate, this tries to scan at 90°, and expects to see `outcome`, and that direction with
-// `marks` on the light table.
-fn play(program: exec.Command, outcome: Str, marks: Str) {
+// `marks` on the light table. It then opens the crate by typing `enter`.
+fn play(program: exec.Command, outcome: Str, marks: Str, enter: Str) {
   options = exec.Start {
     input: :terminal,
     output: :terminal,
@@ -37,7 +37,7 @@ fn play(program: exec.Command, outcome: Str, marks: Str) {
     wait_for(terminal, edit screen, "{marks} 90°")
     terminal.add("\txxx".bytes)
     wait_for(terminal, edit screen, "x [2]")
-    terminal.add("\r".bytes)
+    terminal.add(enter.bytes)
     wait_for(terminal, edit screen, "Inside: the")
     terminal.add("n".bytes)
   }
@@ -52,8 +52,11 @@ fn play(program: exec.Command, outcome: Str, marks: Str) {
 
 fn main() {
   program = Env.get("PROGRAM") else panic("PROGRAM isn't set")
-  play("{program}", "profile 90°", ">*")
+  play("{program}", "profile 90°", ">*", enter: "\r")
 
   // This shift's third crate took the longest to deal, of 500 seeds with every jam.
-  play("{program} --seed 195 --jam 90", "That direction is jammed", ">!")
+  play("{program} --seed 195 --jam 90", "That direction is jammed", ">!", enter: "\n")
+
+  help = exec.output("{program} --help", timeout: 10s)  // This fails unless it exits with 0.
+  if not help.contains("A jam may replace a crate") { panic("the help is {help}") }
 }
