@@ -34,12 +34,14 @@ Below them, each direction is rated for how well it parts the pair. At 100% none
 
 A seed deals the same crates with the same power as without the jam, so scores can be compared. The exception is a crate whose lineup has an item that couldn't be found without the jammed direction. That crate is replaced by another of its level, and the rest of the shift stays the same. Over 500 seeds, `--jam 90` replaced about one crate a shift, `--jam 0` one in 17 shifts, and the other jams hardly any.
 
+A replacement says so when it arrives, and the report marks its row with `*`. The other rows still compare with a shift that has no jam.
+
 ## What's proved
 - **The pictures.** The raw smear and the sharpened picture are worked out from your scans and nothing else. Opening the crate doesn't change them.
-- **The secret.** A sealed crate's screen shows nothing of the answer or the packing but what your scans measured. That holds with the lineup or the light table, at any size, and with or without colors. The proof covers the drawing. That earlier keys and timers leave no trace of the answer is only tested.
+- **The secret.** A sealed crate's screen shows nothing of the answer or the packing but what your scans measured. That holds with the lineup or the light table, at any size, and with or without colors. The screen does say whether the crate is a replacement, which "The jam" covers below. The proof covers the drawing. That earlier keys and timers leave no trace of the answer is only tested.
 - **The scans.** A scan measures the same contents that you find on opening the crate. Its rays add up to all of the material, with none lost or counted twice. Which rays cross which cells is only tested.
 - **The power.** A crate starts with the power that its level promises. You can't overdraw it, or pay twice for one direction. While the crate is sealed and there's power, you can always scan along the beam, unless that direction is jammed or already scanned.
-- **The jam.** No scan is ever taken along the jammed direction, from either side. Trying costs nothing, and the jam is given as the reason even when there's no power. The jam lasts the whole shift. Whether a crate is replaced doesn't depend on its answer, and without a jam none is. That the other crates stay the same, and that a new shift keeps the jam, are only tested.
+- **The jam.** No scan is ever taken along the jammed direction, from either side. Trying costs nothing, and the jam is given as the reason even when there's no power. The jam lasts the whole shift. Whether a crate is replaced doesn't depend on its answer, and without a jam none is. Nor is its replacement chosen by the answer. A crate is recorded as a replacement exactly when the jam replaced it, and opening it copies that to the shift's log. That the notice and the report show this, that the other crates stay the same, and that a new shift keeps the jam, are only tested.
 - **The score.** Opening the crate names your pick. Only the first guess counts, and a crate is scored once. The right name adds 100, and 25 for each unused scan. A miss adds 0.
 - **The light table.** Comparing and striking out never change your power, picture, score or pick. The table is only open on a sealed crate, with two different candidates, neither of them struck out. Each new rival is the next in the lineup, going round, past your pick and anything struck out. A strike hits only the rival, and a pick restores only itself.
 - **The ratings.** A direction is rated 0 exactly when the pair, each alone in a crate, would give the same profile. The other percentages are only tested.
@@ -47,7 +49,7 @@ A seed deals the same crates with the same power as without the jam, so scores c
 
 The proofs leave these out:
 - **The keys and the screen.** It's only tested that each key and option does the right thing, and that the screen shows the right picture, numbers and messages. So is the rule that swinging, scanning, the filter and the help leave your pick and strikes alone.
-- **The odds.** The answer is drawn from the whole lineup, after the crate has passed the check below. But it isn't proved that each candidate is equally likely. Tests check that roughly, and not for a crate that a jam brings in as a replacement.
+- **The odds.** The answer is drawn from the whole lineup, after the crate has passed the check below. But it isn't proved that each candidate is equally likely. Tests check that roughly. For a replacement, they only check that either item can be the answer at the first crate.
 - **Crashes and hangs.** The proofs don't rule them out.
 
 The compiler also keeps the drawing code away from the answer. By the limits in package.stet, that code can't scan or open a crate, or play on a copy of the game. The exception is src/view.stet, which handles the keys as well as choosing the screen.
@@ -74,6 +76,8 @@ It's only tested that another order of scans gives the same picture, that a deal
 - Every rating of every pair of items, against a second way of working it out.
 - That after random keys, the pair and the strikes are what a player's notes would say, and the scanner and the opened crate look as they would have without the table.
 - That at each of the eight crates, games with different answers and the same scans look the same after every key, until the crate is opened.
+- That with random seeds and jams, the notice and the report's mark go to exactly the crates that differ from those without the jam, and the columns stay lined up.
+- That a line feed does what Enter does, on every kind of screen and after random keys.
 - The options, the keys, the report, and that a seed deals the same crates however they're played.
 
 ## The code
@@ -88,4 +92,5 @@ It's only tested that another order of scans gives the same picture, that a deal
 | ratings, rivals | How well a direction parts two items, and which rival comes next |
 | app, view, main | The interface's state, its keys, and starting it |
 | layout, paint, pages and the other views | Drawing |
+| replacement.tests | Tests of what the player is told when the jam replaces a crate |
 | game.tests, readback.tests | Helpers for tests, which play by the keys and read a screen back |
