@@ -35,6 +35,11 @@ pub fn Game.press(edit self, keys: Str) -> Text {
   @render().text()
 }
 
+// Names these numbers at one crate after another, with no scans. Returns the text on the screen.
+pub fn Game.name_each(edit self, numbers: [Int]) -> Text {
+  @press(numbers.map(number => "{number}\rn").join(""))
+}
+
 pub fn Game.wait(edit self, time: Duration) -> Frame {
   for _ in 0..time.ms() / 20 {
     @session.advance(20ms)

@@ -1,6 +1,9 @@
 // Reads a screen as a player does. It finds things by looking, and doesn't ask the layout.
 import extra/tui { Frame, Style }
+import ./grid
 import ./paint { Ink }
+import ./picture
+import ./scanner_view
 
 pub data Screen { glyphs: List<List<Char>>, styles: List<List<Style>> }
 
@@ -163,4 +166,18 @@ pub fn Screen.looks(self, crate: Square) -> List<Look> {
   }
 
   seen.map(looks => if looks.size == 1 { looks[0] } else { Look.unclear })
+}
+
+// Reads the colors of a crate's cells back from a screen of 80 by 24.
+pub fn crate_colors(frame: Frame, first_column: Int) -> List<tui.Color> {
+  styles = frame.runs().map(row => row.flat_map(run => run.text.char_list().map(_ => run.style)))
+  List.filled_by(grid.cell_count, cell => {
+    (column, y) = (first_column + cell % 28, 5 + cell / 28)
+    if y % 2 == 0 { styles[y / 2][column].color } else { styles[y / 2][column].background }
+  })
+}
+
+pub fn shows_picture(frame: Frame, expected: picture.Picture) -> Bool {
+  crate_colors(frame, 6)
+    == expected.map(shade => tui.Color.numbered(scanner_view.shades[shade].color))
 }

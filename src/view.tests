@@ -2,29 +2,14 @@ import clock { FakeRandom }
 import ./game { Game, down, every_crate, left, right, sizes, start, up }
 import ./grid
 import ./picture
-import ./readback
+import ./readback { crate_colors, shows_picture }
 import ./round
 import ./scan
-import ./scanner_view
 import ./truth_view
 
 fn screen_after(keys: Str) -> Text {
   var game = start()
   game.press(keys)
-}
-
-// Reads the colors of a crate's cells back from a screen of 80 by 24.
-fn crate_colors(frame: Frame, first_column: Int) -> List<tui.Color> {
-  styles = frame.runs().map(row => row.flat_map(run => run.text.char_list().map(_ => run.style)))
-  List.filled_by(grid.cell_count, cell => {
-    (column, y) = (first_column + cell % 28, 5 + cell / 28)
-    if y % 2 == 0 { styles[y / 2][column].color } else { styles[y / 2][column].background }
-  })
-}
-
-fn shows_picture(frame: Frame, expected: picture.Picture) -> Bool {
-  crate_colors(frame, 6)
-    == expected.map(shade => tui.Color.numbered(scanner_view.shades[shade].color))
 }
 
 test "the arrows swing the beam all the way around" {
@@ -90,56 +75,6 @@ test "a scan from the opposite side is refused, and so is one too many" {
   opposite = screen_after(" {up}{up} ")
   expect opposite.contains("already scanned") and opposite.contains("Power ■ ■ ·")
   expect screen_after(" {right} {right} {right} ").contains("no power for another")
-}
-
-test "Space along the jam is refused for free, and the beam swings on through it" {
-  var game = start(7, jam: 2)
-  expect game.press("").contains("[1] kettle Mk 4") and game.press("").contains("[2] anchor Mk 3")
-  refused = game.press("{right}{right} ")
-  expect refused.contains("That direction is jammed") and refused.contains("Power ■ ■ ■")
-  expect refused.contains("Beam 30° · sharpened") and not refused.contains("profile")
-  expect shows_picture(game.settle(), List.filled(784, 0))
-
-  scanned = game.press("{right} ")
-  expect scanned.contains("profile 45°") and not scanned.contains("is jammed")
-  expect game.press("1\r").contains("Right! 150 points")
-}
-
-test "the jam holds from the opposite side, and when the power has run out" {
-  var game = start(7, jam: 2), plain = start(7)
-  opposite = game.press("{up}{up}{right}{right} ")
-  expect opposite.contains("Beam 210°") and opposite.contains("That direction is jammed")
-
-  scans = " {right.repeat(3)} {right.repeat(3)} "
-  _ = game.press("{down}{down}{left}{left}{scans}")
-  _ = plain.press(scans)
-  expect crate_colors(game.settle(), 6) == crate_colors(plain.settle(), 6)
-  expect game.press("").contains("Power · · ·")
-  expect game.press("{left.repeat(4)} ").contains("That direction is jammed")
-  expect game.press("{right}{right} ").contains("no power for another")
-}
-
-test "the beam starts at 0° even if that's jammed" {
-  var game = start(1, jam: 0)
-  expect game.press("").contains("[1] kettle Mk 3") and game.press("").contains("[2] anchor Mk 3")
-  refused = game.press(" ")
-  expect refused.contains("Beam 0°") and refused.contains("That direction is jammed")
-  expect game.press("{up} ").contains("profile 90°")
-  expect game.press("2\r").contains("Right! 150 points")
-}
-
-test "without a jam, no screen mentions one, and 30° is scanned" {
-  var game = start(7)
-  expect game.press("{right}{right} ").contains("profile 30°")
-  for keys in ["", "1c", "\rn" + "1\rn".repeat(7)] { expect not game.press(keys).contains("jam") }
-  expect game.press("").contains("start with --seed 7.")
-}
-
-test "a miss lists angles that avoid the jam" {
-  var plain = start(7), jammed = start(7, jam: 1)
-  expect plain.press("2\r").contains("Solvable at 15° 90° 150°")
-  angles = jammed.peek().plan.map(direction => "{direction * 15}°")
-  expect jammed.press("2\r").contains("Solvable at {angles.join(" ")}") and not angles.has("15°")
 }
 
 test "the screen shows exactly the picture of the scans, with or without the filter" {
@@ -240,85 +175,10 @@ test "the help hides the game until it's closed" {
   expect screen_after("? 1\r?") == screen_after("")
 }
 
-test "the help fits the smallest screen, and warns that a rating is no promise" {
-  lines = screen_after("?").lines().map(line => Text(line.trim()))
-  expect lines[0] == "Scan the Sealed Crate" and lines[23] == "? back to the game  q quit"
-  expect lines.has("Tab, x        go on to the next rival, or strike it out until it's picked")
-  expect lines.has("Ratings ignore the packing, so a high one is no promise.")
-}
-
 test "n only leaves a crate that's open" {
   expect screen_after("n") == screen_after("")
   next = screen_after("{right} 1\rn")
   expect next.contains("Crate 2 of 8") and next.contains("Beam 0°") and not next.contains("> [")
-}
-
-test "a whole shift ends with a report, and then another can start" {
-  var game = start(5)
-  for number in 1..=8 {
-    expect game.press("").contains("Crate {number} of 8")
-    answer = game.peek().answer
-    choice = if number == 8 { (answer + 1) % 4 } else { answer }
-    _ = game.press(" {up} {choice + 1}\rn")
-  }
-
-  // Seven right answers, which saved 1, 2, 3, 3, 3, 3 and 4 scans.
-  report = game.press("")
-  expect report.lines().any(line => line.words().list() == ["Total", "1175"])
-  expect report.contains("missed") and report.contains("chief inspector")
-  expect report.contains("--seed 5.")
-
-  again = game.press("\r")
-  expect again.contains("Crate 1 of 8") and again.contains("Score 0")
-}
-
-test "the report and the running score say how each crate went" {
-  var game = start(9), rows = List<Text>(), total = 0
-  for number in 1..=8 {
-    (level, lineup) = (game.app.shift.level, copy game.app.shift.round.lineup())
-    (answer, used, is_right) = (game.peek().answer, number % 4, number % 3 != 0)
-    choice = if is_right { answer } else { (answer + 1) % lineup.size }
-    opened = game.press(" {right}".repeat(used) + "{choice + 1}\r")
-
-    points = if is_right { 100 + 25 * (level.allowance - used) } else { 0 }
-    total += points
-    expect opened.lines()[0].trim().ends_with("Score {total}")
-    expect opened.contains("Right! {points} points") == is_right
-
-    outcome = if is_right { "{points}" } else { "missed" }
-    rows.push("{level.title} {lineup[answer].name()} {used} of {level.allowance} {outcome}")
-    _ = game.press("n")
-  }
-
-  report = game.press("").lines().map(line => line.words().list().join(" ")).join("\n")
-  expect report.contains("{rows.join("\n")}\n\nTotal {total}\n")
-}
-
-test "each new shift from the report has a fresh seed" {
-  var game = start(), seeds = Set<u32>()
-  for _ in 0..3 {
-    seeds.add(game.app.shift.seed)
-    _ = game.press("1\rn".repeat(8) + "\r")
-  }
-
-  expect seeds.size == 3
-}
-
-test "a jam lasts the whole shift, is named in the report, and is kept for the next shift" {
-  var game = start(7, jam: 9)
-  try_the_jam = "{up}{right.repeat(3)} "
-  for number in [1, 1, 2, 4, 4, 1, 3, 3] {
-    expect game.press(try_the_jam).contains("That direction is jammed")
-    _ = game.press("{number}\rn")
-  }
-
-  report = game.press("")
-  expect report.lines().any(line => line.words().list() == ["Total", "1775"])
-  expect report.contains("start with --seed 7 --jam 135.")
-
-  again = game.press("\r{try_the_jam}")
-  expect again.contains("Crate 1 of 8") and again.contains("135° jammed")
-  expect again.contains("That direction is jammed") and again.contains("Power ■ ■ ■")
 }
 
 test "a line feed opens the crate once there's a pick, and then leaves it open" {

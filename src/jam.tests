@@ -1,0 +1,128 @@
+// Plays with a jam: the scans that it refuses, and the message on a crate that it replaced. What
+// the report says of those is in pages.tests.
+import ./game { Game, down, left, right, start, up }
+import ./readback { crate_colors, shows_picture }
+
+pub const replacement_message = "This crate was replaced because of the jam."
+
+test "Space along the jam is refused for free, and the beam swings on through it" {
+  var game = start(7, jam: 2)
+  expect game.press("").contains("[1] kettle Mk 4") and game.press("").contains("[2] anchor Mk 3")
+  refused = game.press("{right}{right} ")
+  expect refused.contains("That direction is jammed") and refused.contains("Power ■ ■ ■")
+  expect refused.contains("Beam 30° · sharpened") and not refused.contains("profile")
+  expect shows_picture(game.settle(), List.filled(784, 0))
+
+  scanned = game.press("{right} ")
+  expect scanned.contains("profile 45°") and not scanned.contains("is jammed")
+  expect game.press("1\r").contains("Right! 150 points")
+}
+
+test "the jam holds from the opposite side, and when the power has run out" {
+  var game = start(7, jam: 2), plain = start(7)
+  opposite = game.press("{up}{up}{right}{right} ")
+  expect opposite.contains("Beam 210°") and opposite.contains("That direction is jammed")
+
+  scans = " {right.repeat(3)} {right.repeat(3)} "
+  _ = game.press("{down}{down}{left}{left}{scans}")
+  _ = plain.press(scans)
+  expect crate_colors(game.settle(), 6) == crate_colors(plain.settle(), 6)
+  expect game.press("").contains("Power · · ·")
+  expect game.press("{left.repeat(4)} ").contains("That direction is jammed")
+  expect game.press("{right}{right} ").contains("no power for another")
+}
+
+test "the beam starts at 0° even if that's jammed" {
+  var game = start(1, jam: 0)
+  expect game.press("").contains("[1] kettle Mk 3") and game.press("").contains("[2] anchor Mk 3")
+  refused = game.press(" ")
+  expect refused.contains("Beam 0°") and refused.contains("That direction is jammed")
+  expect game.press("{up} ").contains("profile 90°")
+  expect game.press("2\r").contains("Right! 150 points")
+}
+
+test "a miss lists angles that avoid the jam" {
+  var plain = start(7), jammed = start(7, jam: 1)
+  expect plain.press("2\r").contains("Solvable at 15° 90° 150°")
+  angles = jammed.peek().plan.map(direction => "{direction * 15}°")
+  expect jammed.press("2\r").contains("Solvable at {angles.join(" ")}") and not angles.has("15°")
+}
+
+test "a jam lasts the whole shift, and is kept for the next shift" {
+  var game = start(7, jam: 9)
+  try_the_jam = "{up}{right.repeat(3)} "
+  for number in [1, 1, 2, 4, 4, 1, 3, 3] {
+    expect game.press(try_the_jam).contains("That direction is jammed")
+    _ = game.press("{number}\rn")
+  }
+
+  again = game.press("\r{try_the_jam}")
+  expect again.contains("Crate 1 of 8") and again.contains("135° jammed")
+  expect again.contains("That direction is jammed") and again.contains("Power ■ ■ ■")
+}
+
+test "without a jam, no screen mentions one, and 30° is scanned" {
+  var game = start(7)
+  expect game.press("{right}{right} ").contains("profile 30°")
+  for keys in ["", "1c", "\rn" + "1\rn".repeat(7)] { expect not game.press(keys).contains("jam") }
+}
+
+test "without a jam, no screen of a shift speaks of one, or of a replacement" {
+  var game = start(4)
+  expect game.press("").contains("[1] kettle Mk 2") and game.press("").contains("[2] anchor Mk 4")
+  for _ in 1..=8 {
+    for keys in ["", "?", "? ", "1c", "\r", "n"] {
+      screen = game.press(keys).lower_ascii()
+      expect not screen.contains("jam") and not screen.contains("replace")
+    }
+  }
+
+  expect game.press("").contains("End of the shift") and not game.press("").contains("*")
+}
+
+// Names these items, with no scans. Returns the numbers of the crates that arrived as replaced.
+fn announced_crates(edit game: Game, picks: [Int]) -> List<Int> {
+  var announced = List<Int>()
+  for at, pick in picks {
+    if game.press("").contains(replacement_message) { announced.push(at + 1) }
+    _ = game.press("{pick}\rn")
+  }
+
+  announced
+}
+
+test "a replacement arrives with a message that says so" {
+  var game = start(4, jam: 6)
+  arrival = game.press("")
+  expect arrival.contains("[1] kettle Mk 2") and arrival.contains("[2] anchor Mk 1")
+  expect arrival.lines()[0].words().list().join(" ")
+    == "Crate 1 of 8: First day Power ■ ■ ■ 90° jammed Score 0"
+  expect arrival.lines()[23].trim()
+    == "←→ swing  Space scan  1-2 pick  c compare  Enter open  f filter  ? help  q quit"
+  expect announced_crates(edit game, [1; 8]) == [1]
+}
+
+test "without colors, each replacement has its message" {
+  var game = start(7, jam: 6)
+  game.has_colors = false
+  expect announced_crates(edit game, [2, 3, 2, 4, 4, 1, 3, 3]) == [1, 2, 5]
+}
+
+test "a crate that's kept with other angles isn't called replaced" {
+  var game = start(15, jam: 6), plain = start(15), missed = game.moved_to((80, 24))
+  expect game.press("").contains("[1] kettle Mk 3") and game.press("").contains("[2] anchor Mk 2")
+  expect missed.press("1\r").lines().any(line => line.trim().ends_with("Solvable at 0° 45°"))
+  expect plain.press("1\r").contains("A miss") and plain.peek().plan.has(6)
+  expect announced_crates(edit game, [1; 8]).is_empty()
+}
+
+test "the message outlasts waiting, a resize, the help and swinging, until a scan or a pick" {
+  var game = start(4, size: (79, 24), jam: 6)
+  _ = game.press(" 1")
+  game.session.resize((80, 24))
+  expect game.wait(2s).text().contains(replacement_message)
+  expect game.press("??f{right}").contains(replacement_message)
+  expect game.press("c").contains("Pick by number first")
+  expect game.press(right).contains(replacement_message)
+  expect not game.press(each(" ", "1")).contains(replacement_message)
+}
