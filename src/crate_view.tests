@@ -1,7 +1,7 @@
 import ./game { Game, down, escape, every_crate, left, right, sizes, start, up }
 import ./grid { Contents }
 import ./picture
-import ./readback { Screen }
+import ./readback { Screen, shows_picture }
 import ./scan
 
 // Between them, these two plays use each key but Enter.
@@ -242,4 +242,14 @@ test "a kettle's spout is on the left of its profile, with the beam on either si
   _ = game.press(each("", right, left) + " ")
   screen = readback.read(game.settle())
   expect 0 < screen.bar_height(13, 20) < screen.bar_height(26, 20)
+}
+
+test "the screen shows exactly the picture of the scans, with or without the filter" {
+  var game = start()
+  _ = game.press(" {up} {right}")
+  scans = copy game.app.shift.round.scans
+  expect not shows_picture(game.render(), picture.sharpened(scans))  // The rays are still over it.
+  expect shows_picture(game.wait(1s), picture.sharpened(scans))
+  expect game.press("f").contains("raw smear")
+  expect shows_picture(game.render(), picture.smeared(scans))
 }

@@ -3,7 +3,7 @@ import ./game { every_crate, right, sizes, start, up }
 import ./items { Kind, Model }
 import ./levels { Level }
 import ./picture
-import ./readback { Screen }
+import ./readback { Screen, crate_colors, shows_picture }
 import ./scan
 
 // The colors of air, straw and scrap, by density.
@@ -158,4 +158,39 @@ test "without colors, every miss between twins can be read on the smallest scree
       if answer != named { expect_readable(answer, named, packing, (80, 24)) }
     }
   }
+}
+
+test "opening the crate shows what was scanned, beside the player's picture" {
+  var game = start(each(1, 2))
+  truth = game.peek()
+  screen = game.press(" {up} {right}{truth.answer + 1}\r")
+  expect screen.contains("Right! 125 points") and screen.contains("Score 125")
+  expect screen.contains("Inside: the {game.app.shift.round.lineup()[truth.answer].name()}")
+
+  frame = game.render()
+  shown: Contents = crate_colors(frame, 46).map(color => {
+    if color == :numbered(item_ink.color) { 8 } else { 0 }
+  })
+
+  expect shown == truth.contents
+  expect shows_picture(frame, picture.sharpened([scan.measure(shown, 0), scan.measure(shown, 6)]))
+}
+
+test "a miss shows where the named item differs, and which angles would have worked" {
+  var game = start()
+  truth = game.peek()
+  screen = game.press(" {2 - truth.answer}\r")
+  expect screen.contains("A miss") and screen.contains("Score 0")
+  expect screen.contains(
+    "Solvable at {truth.plan[0] * 15}° {truth.plan[1] * 15}° {truth.plan[2] * 15}°"
+  )
+
+  named = copy game.app.shift.round.lineup()[1 - truth.answer]
+  for cell, color in crate_colors(game.render(), 46) {
+    is_there = truth.contents[cell] == 8
+    expect (color == :numbered(overlooked_ink.color)) == (is_there and not named.fills(cell))
+    expect (color == :numbered(imagined_ink.color)) == (named.fills(cell) and not is_there)
+  }
+
+  expect game.press(" {truth.answer + 1}\r") == screen
 }

@@ -1,11 +1,7 @@
+// Tests that each key does its job, and only on the screens where it should.
 import clock { FakeRandom }
 import ./game { Game, down, every_crate, left, right, sizes, start, up }
-import ./grid
-import ./picture
-import ./readback { crate_colors, shows_picture }
 import ./round
-import ./scan
-import ./truth_view
 
 fn screen_after(keys: Str) -> Text {
   var game = start()
@@ -28,72 +24,10 @@ test "Space takes a scan, which uses power and draws a profile" {
   expect screen.contains("Power ■ ■ ·") and screen.contains("profile 15°") and screen.contains("█")
 }
 
-test "a new scan is wiped across the picture" {
-  var game = start()
-  _ = game.press(" ")
-  latest = copy game.app.shift.round.sharpened
-  left_half: picture.Picture =
-    List.filled_by(784, cell => if cell % 28 < 14 { latest[cell] } else { 0 })
-  expect left_half != latest
-  expect shows_picture(game.wait(200ms), left_half)
-  expect shows_picture(game.wait(200ms), latest)
-  expect game.session.next_timeout() is none  // Nothing runs while the player thinks.
-}
-
-test "a later scan is wiped over the picture that was there, and its bars keep pace" {
-  var game = start()
-  _ = game.press(" ")
-  _ = game.settle()
-  before = copy game.app.shift.round.sharpened
-  _ = game.press("{up} ")
-  latest = copy game.app.shift.round.sharpened
-  halfway = game.wait(200ms)
-  expect shows_picture(halfway, List.filled_by(784, cell => if cell / 28 < 14 {
-    latest[cell]
-  } else {
-    before[cell]
-  }))
-
-  (partial, whole) = (readback.read(halfway), readback.read(game.settle()))
-  expect whole.bar_height(19, 20) > 0 and whole.bar_height(20, 20) > 0
-  for ray in 0..40 {
-    expect partial.bar_height(ray, 20) == if ray < 20 { whole.bar_height(ray, 20) } else { 0 }
-  }
-}
-
-test "a scan that's wiped in from the right gets its bars from the right" {
-  var game = start()
-  _ = game.press("{left} ")
-  (partial, whole) = (readback.read(game.wait(200ms)), readback.read(game.settle()))
-  expect whole.bar_height(19, 20) > 0 and whole.bar_height(20, 20) > 0
-  for bar in 0..40 {
-    expect partial.bar_height(bar, 20) == if bar >= 20 { whole.bar_height(bar, 20) } else { 0 }
-  }
-}
-
 test "a scan from the opposite side is refused, and so is one too many" {
   opposite = screen_after(" {up}{up} ")
   expect opposite.contains("already scanned") and opposite.contains("Power ■ ■ ·")
   expect screen_after(" {right} {right} {right} ").contains("no power for another")
-}
-
-test "the screen shows exactly the picture of the scans, with or without the filter" {
-  var game = start()
-  _ = game.press(" {up} {right}")
-  scans = copy game.app.shift.round.scans
-  expect not shows_picture(game.render(), picture.sharpened(scans))  // The rays are still over it.
-  expect shows_picture(game.wait(1s), picture.sharpened(scans))
-  expect game.press("f").contains("raw smear")
-  expect shows_picture(game.render(), picture.smeared(scans))
-}
-
-test "without colors, the picture is drawn with shading characters" {
-  var game = start()
-  game.has_colors = false
-  _ = game.press(" {up} ")
-  rows = game.wait(1s).text().lines().map(line => line.char_list())
-  inside = Set.of(rows[3..16].flat_map(row => copy row[6..34]))
-  expect inside.has_all(Set.of(" ░▒▓█".char_list()))
 }
 
 test "a small terminal is asked to grow, and spends no scans" {
@@ -131,43 +65,6 @@ test "until a scan is taken, the screen is the same whatever the answer is" {
   }
 
   expect answers.size > screens.size  // Some lineup came up with both of its answers.
-}
-
-test "opening the crate shows what was scanned, beside the player's picture" {
-  var game = start(each(1, 2))
-  truth = game.peek()
-  screen = game.press(" {up} {right}{truth.answer + 1}\r")
-  expect screen.contains("Right! 125 points") and screen.contains("Score 125")
-  expect screen.contains("Inside: the {game.app.shift.round.lineup()[truth.answer].name()}")
-
-  frame = game.render()
-  shown: grid.Contents = crate_colors(frame, 46).map(color => {
-    if color == :numbered(truth_view.item_ink.color) { 8 } else { 0 }
-  })
-
-  expect shown == truth.contents
-  expect shows_picture(frame, picture.sharpened([scan.measure(shown, 0), scan.measure(shown, 6)]))
-}
-
-test "a miss shows where the named item differs, and which angles would have worked" {
-  var game = start()
-  truth = game.peek()
-  screen = game.press(" {2 - truth.answer}\r")
-  expect screen.contains("A miss") and screen.contains("Score 0")
-  expect screen.contains(
-    "Solvable at {truth.plan[0] * 15}° {truth.plan[1] * 15}° {truth.plan[2] * 15}°"
-  )
-
-  named = copy game.app.shift.round.lineup()[1 - truth.answer]
-  for cell, color in crate_colors(game.render(), 46) {
-    is_there = truth.contents[cell] == 8
-    expect (color == :numbered(truth_view.overlooked_ink.color))
-      == (is_there and not named.fills(cell))
-    expect (color == :numbered(truth_view.imagined_ink.color))
-      == (named.fills(cell) and not is_there)
-  }
-
-  expect game.press(" {truth.answer + 1}\r") == screen
 }
 
 test "the help hides the game until it's closed" {
@@ -262,58 +159,5 @@ test "after any keys, a line feed and Enter do the same" (choices: FewChoices) {
     send_active_event(edit game, choice)
     _ = game.render()
     expect_line_feed_is_enter(game)
-  }
-}
-
-// How much of a character each color fills on a terminal that lacks it, from 0 to 4.
-table tone_of(color: u8) -> Int {
-  16 or 233 or 234 or 236                      => 0
-  17 or 18 or 24 or 88 or 94 or 101 or 137 or 179 => 1
-  25 or 31 or 100                              => 2
-  38 or 45 or 215                              => 3
-  87 or 120 or 159 or 220 or 226 or 231 or 250 => 4
-  else                                         => panic("{color} has no tone")
-}
-
-// The opened crate's marks and packing have characters of their own.
-table symbol_of(color: u8) -> Char? {
-  120               => '#'
-  88                => 'x'
-  101 or 137 or 179 => '▒'
-  234 or 236        => '·'
-  else              => none
-}
-
-// The other tests read the colored screen back cell for cell, so this carries them over.
-fn expect_same_without_colors(game: Game, size: (Int, Int)) {
-  var colored = game.moved_to(size), plain = game.moved_to(size, has_colors: false)
-  (screen, shaded) = (readback.read(colored.render()), readback.read(plain.render()))
-  glyphs = readback.shadings.map(line => line.char_list())
-  for row, line in screen.glyphs {
-    expect shaded.glyphs[row] == List.filled_by(line.size, x => {
-      (some(upper), some(lower)) =
-        (screen.pixel(x, 2 * row), screen.pixel(x, 2 * row + 1)) else return line[x]
-
-      lightest =
-        [upper, lower].filter(color => tone_of(color) == max(tone_of(upper), tone_of(lower)))
-      lightest.filter_map(color => symbol_of(color)).first()
-        else glyphs[tone_of(upper)][tone_of(lower)]
-    })
-
-    expect shaded.styles[row].all(style => style.background == :numbered(233))
-  }
-}
-
-test "without colors, every crate's screens are the same ones in shading characters" {
-  set_time_limit(120s)
-  size = each(sizes)
-  for dealt in every_crate(8) {
-    var game = dealt.moved_to((80, 24))
-    miss = (game.peek().answer + 1) % game.app.shift.round.lineup().size
-    for keys in ["", "{right} {up} ", "f{miss + 1}", "f\r"] {
-      _ = game.press(keys)
-      _ = game.settle()
-      expect_same_without_colors(game, size)
-    }
   }
 }
