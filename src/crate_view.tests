@@ -1,4 +1,4 @@
-import ./game { Game, down, escape, every_crate, left, right, sizes, start, up }
+import ./game { Game, at_crate, down, escape, every_crate, left, right, sizes, start, up }
 import ./grid { Contents }
 import ./picture
 import ./readback { Screen, shows_picture }
@@ -252,4 +252,12 @@ test "the screen shows exactly the picture of the scans, with or without the fil
   expect shows_picture(game.wait(1s), picture.sharpened(scans))
   expect game.press("f").contains("raw smear")
   expect shows_picture(game.render(), picture.smeared(scans))
+}
+
+test "the line of keys is whole on the smallest screen" {
+  var game = at_crate(4)
+  for (keys, table_key) in [("1", "c compare"), ("c", "c lineup")] {
+    expect game.press(keys).lines()[23].trim()
+      == "←→ swing  Space scan  1-4 pick  {table_key}  Enter open  f filter  ? help  q quit"
+  }
 }

@@ -102,16 +102,6 @@ test "c needs a pick, and then highlights where a kettle and an anchor differ" {
   expect expect_pair(edit game, 1, 2, highlighted).map(cells => cells.size) == [118, 48]
 }
 
-test "c or Escape brings the lineup back" {
-  var game = at_crate(4)
-  _ = game.press("3")
-  lineup = game.render().runs()
-  _ = game.press("c")
-  expect game.compared() == (3, 4)
-  _ = game.press(each("c", escape))
-  expect game.render().runs() == lineup
-}
-
 test "Tab goes round the rivals, a number keeps the rival, and picking the rival swaps the two" {
   var game = at_crate(4)
   tabs = [("3c", (3, 4)), ("\t", (3, 1)), ("\t", (3, 2)), ("\t", (3, 4))]
@@ -119,14 +109,6 @@ test "Tab goes round the rivals, a number keeps the rival, and picking the rival
     _ = game.press(keys)
     _ = expect_pair(edit game, pair.0, pair.1, highlighted)
   }
-}
-
-test "Tab keeps the only rival, and does nothing while the table is shut" {
-  var game = at_crate(1)
-  _ = game.press(each("c", "1", "1  ", "1c"))
-  before = game.render().runs()
-  _ = game.press("\t")
-  expect game.render().runs() == before
 }
 
 fn shade_of(color: u8) -> Int {
@@ -256,17 +238,6 @@ test "at every crate and zoom, each direction has its rating, and a bar that gro
   }
 }
 
-test "striking out the only rival shuts the table, until picking it restores it" {
-  var game = at_crate(1)
-  _ = game.press("1c\tx")
-  expect game.compared() is none and game.struck_out() == [2]
-  expect game.press("c").contains("No rival is left") and game.compared() is none
-
-  screen = game.press("2c")
-  expect game.compared() == (2, 1)
-  expect screen.contains("Power ■ ■ ■") and screen.contains("Enter names the anchor Mk 3")
-}
-
 test "x moves on through the padlocks, and Tab goes past those that are struck out" {
   var game = at_crate(6)
   game.has_colors = each(true, false)
@@ -295,27 +266,6 @@ test "x moves on through the padlocks, and Tab goes past those that are struck o
   _ = expect_pair(edit game, 3, 4, picture_colors(readback.read(game.settle())))
 }
 
-test "picking a struck candidate at the table restores it, and keeps the rival" {
-  var game = at_crate(6)
-  _ = game.press("1cx2")
-  expect game.compared() == (2, 3)
-  _ = game.press("c")
-  expect game.struck_out() == []
-}
-
-test "a candidate that was struck out can be named, and the next crate starts afresh" {
-  var game = at_crate(6)
-  _ = game.press("2cxxx")
-  expect game.compared() is none and game.struck_out() == [1, 3, 4]
-
-  opened = game.press("1\r")
-  expect opened.contains("Right! 225 points") and game.press("c") == opened
-
-  next = game.press("n")
-  expect next.contains("Crate 7 of 8") and next.contains("[4]") and not next.contains("> [")
-  expect game.compared() is none and game.struck_out() == []
-}
-
 test "the help and a resize leave the table as it was" {
   var game = at_crate(8)
   table_screen = game.press("1cx")
@@ -330,14 +280,6 @@ test "the help and a resize leave the table as it was" {
   _ = expect_pair(edit game, 1, 3, highlighted)
   _ = game.press("c")
   expect game.struck_out() == [2]
-}
-
-test "the line of keys is whole on the smallest screen" {
-  var game = at_crate(4)
-  for (keys, table_key) in [("1", "c compare"), ("c", "c lineup")] {
-    expect game.press(keys).lines()[23].trim()
-      == "←→ swing  Space scan  1-4 pick  {table_key}  Enter open  f filter  ? help  q quit"
-  }
 }
 
 test "the whole table stays beside the scanner, at any size" (wider: u8, taller: u8) {

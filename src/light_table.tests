@@ -1,7 +1,59 @@
+// Plays the light table by its keys: which pair is compared, and what's struck out. How the table
+// is drawn is in table_view.tests.
 import random
 import extra/tui
 import ./game { Game, at_crate, escape, right, up }
 import ./readback
+
+test "c or Escape brings the lineup back" {
+  var game = at_crate(4)
+  _ = game.press("3")
+  lineup = game.render().runs()
+  _ = game.press("c")
+  expect game.compared() == (3, 4)
+  _ = game.press(each("c", escape))
+  expect game.render().runs() == lineup
+}
+
+test "Tab keeps the only rival, and does nothing while the table is shut" {
+  var game = at_crate(1)
+  _ = game.press(each("c", "1", "1  ", "1c"))
+  before = game.render().runs()
+  _ = game.press("\t")
+  expect game.render().runs() == before
+}
+
+test "striking out the only rival shuts the table, until picking it restores it" {
+  var game = at_crate(1)
+  _ = game.press("1c\tx")
+  expect game.compared() is none and game.struck_out() == [2]
+  expect game.press("c").contains("No rival is left") and game.compared() is none
+
+  screen = game.press("2c")
+  expect game.compared() == (2, 1)
+  expect screen.contains("Power ■ ■ ■") and screen.contains("Enter names the anchor Mk 3")
+}
+
+test "picking a struck candidate at the table restores it, and keeps the rival" {
+  var game = at_crate(6)
+  _ = game.press("1cx2")
+  expect game.compared() == (2, 3)
+  _ = game.press("c")
+  expect game.struck_out() == []
+}
+
+test "a candidate that was struck out can be named, and the next crate starts afresh" {
+  var game = at_crate(6)
+  _ = game.press("2cxxx")
+  expect game.compared() is none and game.struck_out() == [1, 3, 4]
+
+  opened = game.press("1\r")
+  expect opened.contains("Right! 225 points") and game.press("c") == opened
+
+  next = game.press("n")
+  expect next.contains("Crate 7 of 8") and next.contains("[4]") and not next.contains("> [")
+  expect game.compared() is none and game.struck_out() == []
+}
 
 table Key | bytes: Str | is_for_table: Bool {
   compare | "c"        | true
