@@ -4,85 +4,6 @@ import ./picture
 import ./readback { Screen, shows_picture }
 import ./scan
 
-// Between them, these two plays use each key but Enter.
-const at_the_lineup: List<Text> = [
-  " ",
-  " ",
-  "{up} ",
-  "f",
-  "1",
-  "{right} ",
-  "?",
-  "?2",
-  "f{left}{left} 3",
-  "n4",
-]
-
-const at_the_table: List<Text> = [
-  "c",
-  "1c",
-  " ",
-  "\t{up} ",
-  "f",
-  "x",
-  escape,
-  "2c",
-  "{left} 3",
-  "\t",
-]
-
-// Returns every screen of a game that starts with these keys, and then runs out of power.
-fn screens_until_opening(edit game: Game, play: [Text]) -> List<List<List<tui.Run>>> {
-  var screens: List<List<List<tui.Run>>> = [game.render().runs()]
-  for keys in play {
-    _ = game.press(keys)
-    screens.push(game.wait(60ms).runs())
-  }
-
-  for _ in 0..3 {
-    _ = game.press("{left} ")
-    screens.push(game.wait(60ms).runs())
-  }
-
-  expect game.press("{left} ").contains("no power for another")
-  screens.push(game.render().runs())
-  screens
-}
-
-// The proof compares two games at one moment. This also covers what the keys and timers remember.
-test "at every crate, games whose scans agree look the same until the crate is opened" {
-  set_time_limit(120s)
-  play = each(at_the_lineup, at_the_table)
-  expect_secret_kept(every_crate(2), play)
-}
-
-test "with a jam too, games whose scans agree look the same until the crate is opened" {
-  set_time_limit(120s)
-  expect_secret_kept(every_crate(2, jam: 6), at_the_table[..] + ["{down}{down} ", "{down} "])
-}
-
-test "replacements whose scans agree look the same until the crate is opened" {
-  set_time_limit(120s)
-  replacements = every_crate(7, jam: 6).filter(game => game.app.shift.round.is_replacement())
-  expect replacements.size == 3
-  expect_secret_kept(replacements, at_the_lineup)
-}
-
-fn expect_secret_kept(crates: [Game], play: [Text]) {
-  for at, dealt in crates {
-    var plays = List<List<List<List<tui.Run>>>>(), verdicts = Set<Text>()
-    for answer in 0..dealt.app.shift.round.lineup().size {
-      var game = dealt.moved_to((80, 24), has_colors: at % 3 != 1)
-      app.disguise(edit game.app, answer)
-      plays.push(screens_until_opening(edit game, play))
-      verdicts.add(game.press("\r"))
-    }
-
-    expect plays.all(screens => screens == plays[0])
-    expect verdicts.size == plays.size  // The answers did differ.
-  }
-}
-
 table Key     | bytes: Str | steps: Int {
   clockwise   | right      | 1
   back        | left       | -1

@@ -4,6 +4,7 @@ import extra/tui { Frame }
 import ./app { App }
 import ./beam { Direction }
 import ./readback
+import ./round
 import ./sealed { Truth }
 import ./view
 
@@ -71,12 +72,7 @@ pub fn Game.struck_out(edit self) -> List<Int> {
 
 pub fn Game.ratings(edit self) -> List<readback.Rating> { readback.read(@render()).ratings() }
 
-// Opens a copy of the crate.
-pub fn Game.peek(self) -> Truth {
-  var round = copy @app.shift.round
-  round.name(0)
-  round.truth() else panic("it was opened")
-}
+pub fn Game.peek(self) -> Truth { round.peek(@app.shift.round) }
 
 // Returns the same game on another terminal.
 pub fn Game.moved_to(self, size: (Int, Int), has_colors: Bool = true) -> Game {

@@ -1,6 +1,9 @@
 import random
 import ./levels { Level }
 
+// Lets a test look inside a crate that's still sealed.
+pub fn peek(round: Round) -> Truth { round.crate.open() }
+
 // Returns a kettle or an anchor, with power for three scans.
 fn first_round() -> Round {
   var rng = random.new(1)
@@ -18,7 +21,7 @@ test "a right answer scores more for each unused scan, and a miss scores nothing
   var round = first_round()
   used = each(0..=3)
   for direction in 0..used { _ = round.take_scan(direction) }
-  answer = round.crate.open().answer
+  answer = peek(round).answer
   is_right = each(true, false)
   round.name(if is_right { answer } else { 1 - answer })
   expect round.points() == if is_right { [175, 150, 125, 100][used] } else { 0 }
@@ -27,7 +30,7 @@ test "a right answer scores more for each unused scan, and a miss scores nothing
 test "an open crate can't be scanned or named again" {
   var round = first_round()
   expect round.truth() is none
-  answer = round.crate.open().answer
+  answer = peek(round).answer
   round.name(1 - answer)
   round.name(answer)
   expect round.truth()?.answer == answer and round.points() == 0
@@ -38,9 +41,4 @@ test "at every level, a blind guess is worth less on average than using every sc
   level = each(Level.all)
   blind_win = points_for_naming + points_per_saved_scan * level.allowance
   expect blind_win < points_for_naming * level.kinds * level.models
-}
-
-// Starts the round again, with a crate that has this answer and doesn't show it in any scan.
-pub fn disguise(edit round: Round, answer: Size) {
-  round = Round.new(sealed.disguised(round.crate, answer))
 }

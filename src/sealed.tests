@@ -1,4 +1,5 @@
 import ./picture
+import ./round { Round }
 
 // Plays as a person would: looks at the picture alone, and names the silhouette that fits it best.
 fn best_match(lineup: [Item], seen: picture.Picture) -> Size? {
@@ -96,10 +97,18 @@ test "either item can be a replacement's answer, whichever was in the crate that
   expect answers.size == 4
 }
 
-// Returns a crate that scans alike whatever its answer is, since its packing is solid wherever an
-// item could be. It would never be dealt.
-pub fn disguised(crate: Crate, answer: Size) -> Crate {
-  var packing = crate.packing
-  for item in crate.lineup { packing = item.packed_in(packing) }
-  Crate { ..crate, packing, answer, plan: [answer] }
+// Returns a stand-in for an unscanned round's crate, with this answer. It scans alike whatever the
+// answer is, since its packing is solid wherever an item could be. It would never be dealt.
+pub fn disguised(dealt: Round, answer: Size) -> Crate {
+  var packing = round.peek(dealt).contents
+  for item in dealt.lineup() { packing = item.packed_in(packing) }
+  Crate {
+    lineup: copy dealt.lineup(),
+    allowance: dealt.scans_left(),
+    jam: dealt.jam(),
+    is_replacement: dealt.is_replacement(),
+    packing,
+    answer,
+    plan: [answer],  // These are secret too, so each answer gets its own.
+  }
 }

@@ -3,11 +3,9 @@ test "a shift has eight crates, and each is scored once" {
   for number in 1..=8 {
     expect not shift.deal_next()
     _ = shift.take_scan(0)
-    var peeked = copy shift.round
-    peeked.name(0)
-    answer = peeked.truth()?.answer else panic("it was opened")
+    answer = round.peek(shift.round).answer
     is_right = number % 2 == 1
-    shift.name(if is_right { answer } else { (answer + 1) % peeked.lineup().size })
+    shift.name(if is_right { answer } else { (answer + 1) % shift.round.lineup().size })
     shift.name(answer)
     if is_right { expected += 100 + 25 * (shift.level.allowance - 1) }
     expect shift.log.size == number and shift.score() == expected
@@ -56,4 +54,5 @@ test "a jam leaves a seed's crates and power alone, but for a crate that it make
   expect replaced_crates(7, jam) == if jam == 6 { [1, 2, 5] } else { [] }
 }
 
-pub fn disguise(edit shift: Shift, answer: Size) { round.disguise(edit shift.round, answer) }
+// Replaces the sealed crate with one that a test has built.
+pub fn swap_in(edit shift: Shift, crate: sealed.Crate) { shift.round = Round.new(crate) }

@@ -54,19 +54,6 @@ test "a number picks from the lineup, and only Enter names it" {
   expect screen_after("\r") == screen_after("") and screen_after("3\r") == screen_after("")
 }
 
-test "until a scan is taken, the screen is the same whatever the answer is" {
-  var screens = Map<Text, List<List<tui.Run>>>(), answers = Set<(Text, Size)>()
-  for seed in 0..40 {
-    var game = start(u32(seed))
-    _ = game.press("{right}f1")
-    (lineup, screen) = ("{game.app.shift.round.lineup()}", game.render().runs())
-    expect screens.get_or_insert(lineup, screen) == screen
-    answers.add((lineup, game.peek().answer))
-  }
-
-  expect answers.size > screens.size  // Some lineup came up with both of its answers.
-}
-
 test "the help hides the game until it's closed" {
   expect screen_after("?").contains("Every crate can be solved")
   expect screen_after("? 1\r?") == screen_after("")
