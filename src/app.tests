@@ -2,7 +2,7 @@
 // in, and nothing of the answer.
 import extra/tui
 import ./game { Game, down, escape, every_crate, left, right, start, up }
-import ./readback { shows_picture }
+import ./readback
 import ./sealed
 
 test "a new scan is wiped across the picture" {
@@ -12,8 +12,8 @@ test "a new scan is wiped across the picture" {
   left_half: picture.Picture =
     List.filled_by(784, cell => if cell % 28 < 14 { latest[cell] } else { 0 })
   expect left_half != latest
-  expect shows_picture(game.wait(200ms), left_half)
-  expect shows_picture(game.wait(200ms), latest)
+  expect readback.read(game.wait(200ms)).shows_picture(left_half)
+  expect readback.read(game.wait(200ms)).shows_picture(latest)
   expect game.session.next_timeout() is none  // Nothing runs while the player thinks.
 }
 
@@ -24,14 +24,14 @@ test "a later scan is wiped over the picture that was there, and its bars keep p
   before = copy game.app.shift.round.sharpened
   _ = game.press("{up} ")
   latest = copy game.app.shift.round.sharpened
-  halfway = game.wait(200ms)
-  expect shows_picture(halfway, List.filled_by(784, cell => if cell / 28 < 14 {
+  partial = readback.read(game.wait(200ms))
+  expect partial.shows_picture(List.filled_by(784, cell => if cell / 28 < 14 {
     latest[cell]
   } else {
     before[cell]
   }))
 
-  (partial, whole) = (readback.read(halfway), readback.read(game.settle()))
+  whole = readback.read(game.settle())
   expect whole.bar_height(19, 20) > 0 and whole.bar_height(20, 20) > 0
   for ray in 0..40 {
     expect partial.bar_height(ray, 20) == if ray < 20 { whole.bar_height(ray, 20) } else { 0 }

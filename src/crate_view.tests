@@ -1,7 +1,7 @@
 import ./game { Game, at_crate, down, escape, every_crate, left, right, sizes, start, up }
 import ./grid { Contents }
 import ./picture
-import ./readback { Screen, shows_picture }
+import ./readback { Screen }
 import ./scan
 
 table Key     | bytes: Str | steps: Int {
@@ -67,8 +67,8 @@ fn expect_scanner(frame: Frame, notes: Notepad, contents: Contents) {
   }
 
   scans = notes.scanned.map(angle => scan.measure(contents, angle / 15))
-  shades = if notes.is_filter_on { picture.sharpened(scans) } else { picture.smeared(scans) }
-  expect screen.shows_cells(:left, shades.map(shade => scanner_view.shades[shade]))
+  expected = if notes.is_filter_on { picture.sharpened(scans) } else { picture.smeared(scans) }
+  expect screen.shows_picture(expected)
 
   is_under_beam = notes.scanned.has(notes.beam % 180)
   shown = if is_under_beam { notes.beam % 180 } else { latest }
@@ -169,10 +169,12 @@ test "the screen shows exactly the picture of the scans, with or without the fil
   var game = start()
   _ = game.press(" {up} {right}")
   scans = copy game.app.shift.round.scans
-  expect not shows_picture(game.render(), picture.sharpened(scans))  // The rays are still over it.
-  expect shows_picture(game.wait(1s), picture.sharpened(scans))
+
+  // The rays are still over it.
+  expect not readback.read(game.render()).shows_picture(picture.sharpened(scans))
+  expect readback.read(game.wait(1s)).shows_picture(picture.sharpened(scans))
   expect game.press("f").contains("raw smear")
-  expect shows_picture(game.render(), picture.smeared(scans))
+  expect readback.read(game.render()).shows_picture(picture.smeared(scans))
 }
 
 test "the line of keys is whole on the smallest screen" {

@@ -1,7 +1,7 @@
 // Plays with a jam: the scans that it refuses, and the message on a crate that it replaced. What
 // the report says of those is in pages.tests.
 import ./game { Game, down, left, right, start, up }
-import ./readback { crate_colors, shows_picture }
+import ./readback
 
 pub const replacement_message = "This crate was replaced because of the jam."
 
@@ -11,7 +11,7 @@ test "Space along the jam is refused for free, and the beam swings on through it
   refused = game.press("{right}{right} ")
   expect refused.contains("That direction is jammed") and refused.contains("Power ■ ■ ■")
   expect refused.contains("Beam 30° · sharpened") and not refused.contains("profile")
-  expect shows_picture(game.settle(), List.filled(784, 0))
+  expect readback.read(game.settle()).shows_picture(List.filled(784, 0))
 
   scanned = game.press("{right} ")
   expect scanned.contains("profile 45°") and not scanned.contains("is jammed")
@@ -26,7 +26,8 @@ test "the jam holds from the opposite side, and when the power has run out" {
   scans = " {right.repeat(3)} {right.repeat(3)} "
   _ = game.press("{down}{down}{left}{left}{scans}")
   _ = plain.press(scans)
-  expect crate_colors(game.settle(), 6) == crate_colors(plain.settle(), 6)
+  expect readback.read(game.settle()).cell_colors(:left)
+    == readback.read(plain.settle()).cell_colors(:left)
   expect game.press("").contains("Power · · ·")
   expect game.press("{left.repeat(4)} ").contains("That direction is jammed")
   expect game.press("{right}{right} ").contains("no power for another")

@@ -14,19 +14,10 @@ fn shape_in_crate(item: Item, crate_side: Int) -> List<List<Bool>> {
   }))
 }
 
-// Returns whether this shape stands right on the label, and is centered on it to within a column.
+// Returns whether this shape stands on the label, in this ink.
 fn stands_over(screen: Screen, label: Str, shape: [List<Bool>], ink: Ink) -> Bool {
-  (column, row) = screen.find(label) else return false
-  (centered, top) = (column + (label.size - shape.size) / 2, 2 * (row - shape.size.ceil_div(2)))
-  for left in centered - 1..=min(centered + 1, screen.columns() - shape.size) {
-    seen = List.filled_by(shape.size, y => {
-      List.filled_by(shape.size, x => screen.pixel(left + x, top + y) == ink.color)
-    })
-
-    if seen == shape { return true }
-  }
-
-  false
+  corner = screen.find_over(label, shape.size, (x, y, color) => (color == ink.color) == shape[y][x])
+  corner is not none
 }
 
 fn expect_lineup(screen: Screen, lineup: [Item], choice: Size?, crate_side: Int) {

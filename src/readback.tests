@@ -1,8 +1,6 @@
 // Reads a screen as a player does. It finds things by looking, and doesn't ask the layout.
 import extra/tui { Frame, Style }
-import ./grid
-import ./paint { Ink }
-import ./picture
+import ./picture { Picture }
 import ./scanner_view
 
 pub data Screen { glyphs: List<List<Char>>, styles: List<List<Style>> }
@@ -32,6 +30,31 @@ pub fn Screen.find(self, text: Str) -> (Int, Int)? {
     for column in 0..=line.size - wanted.size {
       if line[column..column + wanted.size] == wanted { return (column, row) }
     }
+  }
+
+  none
+}
+
+// Looks for a square of pixels that stands right on the label, and is centered on it to within a
+// column. `is_expected` gets each pixel's column and row in the square, and its color. Returns the
+// square's top left pixel.
+pub fn Screen.find_over(
+  self,
+  label: Str,
+  side: Int,
+  is_expected: fn(Int, Int, u8?) -> Bool,
+) -> (Int, Int)? {
+  (column, row) = try @find(label)
+  (centered, top) = (column + (label.size - side) / 2, 2 * (row - side.ceil_div(2)))
+  for left in centered - 1..=min(centered + 1, @columns() - side) {
+    var is_match = true
+    for y in 0..side {
+      for x in 0..side {
+        is_match = is_match and is_expected(x, y, @pixel(left + x, top + y))
+      }
+    }
+
+    if is_match { return (left, top) }
   }
 
   none
@@ -115,16 +138,26 @@ pub fn Screen.find_crate(self, half: Half) -> Square {
   Square { left: left + thickness, top: top + thickness, side: right - left + 1 - 2 * thickness }
 }
 
-// Returns whether every pixel inside the crate has its cell's ink.
-pub fn Screen.shows_cells(self, half: Half, inks: [Ink]) -> Bool {
-  crate = @find_crate(half)
-  for y in 0..crate.side {
-    for x in 0..crate.side {
-      if @pixel(crate.left + x, crate.top + y) != inks[crate.cell(x, y)].color { return false }
-    }
+// Returns the different values that each of the crate's cells has among its pixels.
+fn Square.values_by_cell<T: Equal + Copy>(self, value_at: fn(Int, Int) -> T) -> List<List<T>> {
+  var seen = List.filled(784, List<T>())
+  for y in 0..@side {
+    for x in 0..@side { seen[@cell(x, y)].push_unique(value_at(@left + x, @top + y)) }
   }
 
-  crate.side >= 28
+  seen
+}
+
+// Returns the color of each of a crate's cells, and expects all of a cell's pixels to have it.
+pub fn Screen.cell_colors(self, half: Half) -> List<u8> {
+  @find_crate(half).values_by_cell((x, y) => @pixel(x, y)).map(colors => {
+    [some(color)] = colors else panic("a cell is missing, or isn't all one color")
+    color
+  })
+}
+
+pub fn Screen.shows_picture(self, expected: Picture) -> Bool {
+  @cell_colors(:left) == expected.map(shade => scanner_view.shades[shade].color)
 }
 
 // Returns the height in eighths of the bar that stands on this row. It ends at the first character
@@ -158,26 +191,6 @@ fn Screen.look(self, x: Int, y: Int) -> Look {
 // Returns how each of a crate's cells looks on a screen without colors. A cell whose pixels
 // disagree is unclear.
 pub fn Screen.looks(self, crate: Square) -> List<Look> {
-  var seen = List.filled(784, List<Look>())
-  for y in 0..crate.side {
-    for x in 0..crate.side {
-      seen[crate.cell(x, y)].push_unique(@look(crate.left + x, crate.top + y))
-    }
-  }
-
+  seen = crate.values_by_cell((x, y) => @look(x, y))
   seen.map(looks => if looks.size == 1 { looks[0] } else { Look.unclear })
-}
-
-// Reads the colors of a crate's cells back from a screen of 80 by 24.
-pub fn crate_colors(frame: Frame, first_column: Int) -> List<tui.Color> {
-  styles = frame.runs().map(row => row.flat_map(run => run.text.char_list().map(_ => run.style)))
-  List.filled_by(grid.cell_count, cell => {
-    (column, y) = (first_column + cell % 28, 5 + cell / 28)
-    if y % 2 == 0 { styles[y / 2][column].color } else { styles[y / 2][column].background }
-  })
-}
-
-pub fn shows_picture(frame: Frame, expected: picture.Picture) -> Bool {
-  crate_colors(frame, 6)
-    == expected.map(shade => tui.Color.numbered(scanner_view.shades[shade].color))
 }

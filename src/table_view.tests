@@ -20,30 +20,6 @@ fn expected_pixels(item: Item, other: Item, colors: [u8], crate_side: Int) -> Li
   }))
 }
 
-// Expects these pixels right on the label, and centered to within a column. Returns their corner.
-fn expect_over(screen: Screen, label: Str, pixels: [List<Pixel>]) -> (Int, Int) {
-  (column, row) = screen.find(label) else panic("there's no label like {label}")
-  (centered, top) = (column + (label.size - pixels.size) / 2, 2 * (row - pixels.size.ceil_div(2)))
-  for left in centered - 1..=min(centered + 1, screen.columns() - pixels.size) {
-    is_match = every y in 0..pixels.size {
-      every x in 0..pixels.size { screen.pixel(left + x, top + y) == pixels[y][x].color }
-    }
-
-    if is_match { return (left, top) }
-  }
-
-  panic("the silhouette over {label} is wrong")
-}
-
-// Returns the color of each cell of the picture, as it is on the screen.
-fn picture_colors(screen: Screen) -> List<u8> {
-  crate = screen.find_crate(:left)
-  List.filled_by(784, cell => {
-    (x, y) = ((cell % 28 * crate.side).ceil_div(28), (cell / 28 * crate.side).ceil_div(28))
-    screen.pixel(crate.left + x, crate.top + y) else panic("the picture has no text")
-  })
-}
-
 const highlighted = List.filled(784, u8(208))
 
 // Returns the character that a terminal without colors should show for these two pixels.
@@ -75,7 +51,9 @@ fn expect_pair(edit game: Game, pick: Int, rival: Int, colors: [u8]) -> List<Lis
   (lineup, crate_side) = (game.app.shift.round.lineup(), screen.find_crate(:left).side)
   [(pick, rival), (rival, pick)].map(((number, other)) => {
     pixels = expected_pixels(lineup[number - 1], lineup[other - 1], colors, crate_side)
-    (left, top) = expect_over(screen, "[{number}] {lineup[number - 1].name()}", pixels)
+    label = "[{number}] {lineup[number - 1].name()}"
+    (left, top) = screen.find_over(label, pixels.size, (x, y, color) => color == pixels[y][x].color)
+      else panic("the silhouette over {label} is wrong")
     for y in 0..pixels.size by 2 {
       for x, upper in pixels[y] {
         lower = if y + 1 < pixels.size {
@@ -118,13 +96,13 @@ fn shade_of(color: u8) -> Int {
 test "after a scan, the real key's teeth are the brighter ones, and Enter names the pick" {
   var game = at_crate(4), without_table = at_crate(4)
   _ = game.press("3c ")
-  sharpened = picture_colors(readback.read(game.settle()))
+  sharpened = readback.read(game.settle()).cell_colors(:left)
   [decoy, real] = expect_pair(edit game, 3, 4, sharpened) else panic("there are two")
   expect decoy.size == 8 and real.size == 8
   expect real.all(bright => decoy.all(dark => shade_of(bright) > shade_of(dark)))
 
   expect game.press("f").contains("raw smear")
-  raw = picture_colors(readback.read(game.render()))
+  raw = readback.read(game.render()).cell_colors(:left)
   expect expect_pair(edit game, 3, 4, raw) != [decoy, real]
 
   expect game.press("4\r").contains("Right! 200 points")
@@ -137,12 +115,12 @@ test "after a scan, the real key's teeth are the brighter ones, and Enter names 
 test "unshared cells keep pace with a scan's wipe, and never show the aiming rays" {
   var game = at_crate(1)
   _ = game.press("1c ")
-  halfway = picture_colors(readback.read(game.wait(200ms)))
+  halfway = readback.read(game.wait(200ms)).cell_colors(:left)
   _ = expect_pair(edit game, 1, 2, halfway)
-  whole = picture_colors(readback.read(game.settle()))
+  whole = readback.read(game.settle()).cell_colors(:left)
 
   _ = game.press(right)
-  expect halfway != whole and picture_colors(readback.read(game.render())) != whole
+  expect halfway != whole and readback.read(game.render()).cell_colors(:left) != whole
   _ = expect_pair(edit game, 1, 2, whole)
 }
 
@@ -156,7 +134,7 @@ test "at every crate and zoom, the table shows the pair at the picture's scale, 
     _ = game.press("{pick}c")
     _ = expect_pair(edit game, pick, rival, highlighted)
     _ = game.press("{right} {up} ")
-    _ = expect_pair(edit game, pick, rival, picture_colors(readback.read(game.settle())))
+    _ = expect_pair(edit game, pick, rival, readback.read(game.settle()).cell_colors(:left))
   }
 }
 
@@ -263,7 +241,7 @@ test "x moves on through the padlocks, and Tab goes past those that are struck o
   _ = game.press(" {right}")
   expect marked_angles(edit game) == ([15], [0])
   game.has_colors = true
-  _ = expect_pair(edit game, 3, 4, picture_colors(readback.read(game.settle())))
+  _ = expect_pair(edit game, 3, 4, readback.read(game.settle()).cell_colors(:left))
 }
 
 test "the help and a resize leave the table as it was" {

@@ -3,21 +3,21 @@ import ./game { every_crate, right, sizes, start, up }
 import ./items { Kind, Model }
 import ./levels { Level }
 import ./picture
-import ./readback { Screen, crate_colors, shows_picture }
+import ./readback { Screen }
 import ./scan
 
 // The colors of air, straw and scrap, by density.
 const packing_colors: [u8; 9] = [16, 234, 236, 236, 101, 101, 137, 137, 179]
 
-fn expected_inks(contents: Contents, answer: Item, named: Item) -> List<Ink> {
+fn expected_colors(contents: Contents, answer: Item, named: Item) -> List<u8> {
   List.filled_by(784, cell => {
     if answer.fills(cell) {
       expect contents[cell] == 8
-      if named.fills(cell) { item_ink } else { overlooked_ink }
+      if named.fills(cell) { item_ink.color } else { overlooked_ink.color }
     } else if named.fills(cell) {
-      imagined_ink
+      imagined_ink.color
     } else {
-      Ink(packing_colors[contents[cell]], 0)
+      packing_colors[contents[cell]]
     }
   })
 }
@@ -28,14 +28,15 @@ test "every crate opens beside the player's picture, with its packing, at every 
   for dealt in every_crate(3) {
     (truth, lineup) = (dealt.peek(), dealt.app.shift.round.lineup())
     scans = [scan.measure(truth.contents, 0), scan.measure(truth.contents, 7)]
-    seen = picture.sharpened(scans).map(shade => scanner_view.shades[shade])
+    seen = picture.sharpened(scans)
     for pick, named in lineup {
       // It's opened while a scan is still being wiped in, and the rays are over the picture.
       var game = dealt.moved_to(size)
       text = game.press(" {up}{right} {right}{pick + 1}\r")
       screen = readback.read(game.render())
-      expect screen.shows_cells(:left, seen)
-      expect screen.shows_cells(:right, expected_inks(truth.contents, lineup[truth.answer], named))
+      expect screen.shows_picture(seen)
+      expect screen.cell_colors(:right)
+        == expected_colors(truth.contents, lineup[truth.answer], named)
 
       (picture_at, truth_at) = (screen.find_crate(:left), screen.find_crate(:right))
       expect picture_at.side == truth_at.side and picture_at.top == truth_at.top
@@ -167,13 +168,13 @@ test "opening the crate shows what was scanned, beside the player's picture" {
   expect screen.contains("Right! 125 points") and screen.contains("Score 125")
   expect screen.contains("Inside: the {game.app.shift.round.lineup()[truth.answer].name()}")
 
-  frame = game.render()
-  shown: Contents = crate_colors(frame, 46).map(color => {
-    if color == :numbered(item_ink.color) { 8 } else { 0 }
+  opened = readback.read(game.render())
+  shown: Contents = opened.cell_colors(:right).map(color => {
+    if color == item_ink.color { 8 } else { 0 }
   })
 
   expect shown == truth.contents
-  expect shows_picture(frame, picture.sharpened([scan.measure(shown, 0), scan.measure(shown, 6)]))
+  expect opened.shows_picture(picture.sharpened([scan.measure(shown, 0), scan.measure(shown, 6)]))
 }
 
 test "a miss shows where the named item differs, and which angles would have worked" {
@@ -186,11 +187,22 @@ test "a miss shows where the named item differs, and which angles would have wor
   )
 
   named = copy game.app.shift.round.lineup()[1 - truth.answer]
-  for cell, color in crate_colors(game.render(), 46) {
+  for cell, color in readback.read(game.render()).cell_colors(:right) {
     is_there = truth.contents[cell] == 8
-    expect (color == :numbered(overlooked_ink.color)) == (is_there and not named.fills(cell))
-    expect (color == :numbered(imagined_ink.color)) == (named.fills(cell) and not is_there)
+    expect (color == overlooked_ink.color) == (is_there and not named.fills(cell))
+    expect (color == imagined_ink.color) == (named.fills(cell) and not is_there)
   }
 
   expect game.press(" {truth.answer + 1}\r") == screen
+}
+
+test "on the smallest screen, the picture and the opened crate have a pixel for each cell" {
+  var game = start()
+  picture_at = readback.Square { left: 6, top: 5, side: 28 }
+  expect readback.read(game.render()).find_crate(:left) == picture_at
+
+  _ = game.press("1\r")
+  screen = readback.read(game.render())
+  expect screen.find_crate(:left) == picture_at
+  expect screen.find_crate(:right) == readback.Square { ..picture_at, left: 46 }
 }
