@@ -111,7 +111,7 @@ fn expect_secret_kept(crates: [Game], play: [Text]) {
   for at, dealt in crates {
     var plays = List<List<List<List<tui.Run>>>>(), verdicts = Set<Text>()
     for answer in 0..dealt.app.shift.round.lineup().size {
-      var game = dealt.moved_to((80, 24), has_colors: at % 3 != 1)
+      var game = dealt.fork(has_colors: at % 3 != 1)
       shift.swap_in(edit game.app.shift, sealed.disguised(dealt.app.shift.round, answer))
       plays.push(screens_until_opening(edit game, play))
       verdicts.add(game.press("\r"))

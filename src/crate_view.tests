@@ -95,7 +95,7 @@ test "at every crate and zoom, the picture and the profile are those of the scan
   set_time_limit(120s)
   size = each(sizes)
   for dealt in every_crate(6) {
-    var game = dealt.moved_to(size)
+    var game = dealt.fork(size)
 
     // This scans at 345° and 75°, leaves both, comes back to the first from behind, and scans
     // again.
@@ -145,12 +145,13 @@ test "the top line names the jam at every crate, wherever the beam is, and hides
   set_time_limit(120s)
   has_colors = each(true, false)
   for at, dealt in every_crate(7, jam: 9) {
-    var game = dealt.moved_to((80, 24), has_colors)
+    var game = dealt.fork(has_colors: has_colors)
     level = game.app.shift.level
-    for keys in ["", right, "{up}{right}{right} ", "1c"] {
-      expect game.press(keys).lines()[0].words().list().join(" ")
-        == "Crate {at + 1} of 8: {level.title} Power {"■ ".repeat(level.allowance)}135° jammed "
-          + "Score {game.app.shift.score()}"
+    header = "Crate {at + 1} of 8: {level.title} Power {"■ ".repeat(level.allowance)}135° jammed "
+      + "Score {game.app.shift.score()}"
+    expect readback.squeezed_lines(game.text())[0] == header
+    for keys in [right, "{up}{right}{right} ", "1c"] {
+      expect readback.squeezed_lines(game.press(keys))[0] == header
     }
   }
 }
@@ -171,10 +172,10 @@ test "the screen shows exactly the picture of the scans, with or without the fil
   scans = copy game.app.shift.round.scans
 
   // The rays are still over it.
-  expect not readback.read(game.render()).shows_picture(picture.sharpened(scans))
+  expect not game.screen().shows_picture(picture.sharpened(scans))
   expect readback.read(game.wait(1s)).shows_picture(picture.sharpened(scans))
   expect game.press("f").contains("raw smear")
-  expect readback.read(game.render()).shows_picture(picture.smeared(scans))
+  expect game.screen().shows_picture(picture.smeared(scans))
 }
 
 test "the line of keys is whole on the smallest screen" {

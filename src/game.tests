@@ -30,10 +30,14 @@ pub fn Game.render(edit self) -> Frame {
   })
 }
 
+pub fn Game.text(edit self) -> Text { @render().text() }
+
+pub fn Game.screen(edit self) -> readback.Screen { readback.read(@render()) }
+
 // Types these keys, and returns the text on the screen.
 pub fn Game.press(edit self, keys: Str) -> Text {
   @session.send_keys(keys)
-  @render().text()
+  @text()
 }
 
 // Names these numbers at one crate after another, with no scans. Returns the text on the screen.
@@ -62,20 +66,20 @@ pub fn Game.settle(edit self) -> Frame {
 }
 
 // Returns the numbers of the pick and the rival, if the screen shows the light table.
-pub fn Game.compared(edit self) -> (Int, Int)? { readback.read(@render()).compared() }
+pub fn Game.compared(edit self) -> (Int, Int)? { @screen().compared() }
 
 // Returns the numbers whose labels are marked as struck out.
 pub fn Game.struck_out(edit self) -> List<Int> {
-  screen = @render().text()
+  screen = @text()
   [1, 2, 3, 4].filter(number => screen.contains("x [{number}]"))
 }
 
-pub fn Game.ratings(edit self) -> List<readback.Rating> { readback.read(@render()).ratings() }
+pub fn Game.ratings(edit self) -> List<readback.Rating> { @screen().ratings() }
 
 pub fn Game.peek(self) -> Truth { round.peek(@app.shift.round) }
 
-// Returns the same game on another terminal.
-pub fn Game.moved_to(self, size: (Int, Int), has_colors: Bool = true) -> Game {
+// Returns a copy of the game, on a terminal of its own.
+pub fn Game.fork(self, size: (Int, Int) = (80, 24), has_colors: Bool = true) -> Game {
   Game { app: @app, session: ui.Session.new(size), has_colors }
 }
 
@@ -83,8 +87,8 @@ pub fn Game.moved_to(self, size: (Int, Int), has_colors: Bool = true) -> Game {
 pub fn every_crate(seed: u32, jam: Direction? = none) -> List<Game> {
   var game = start(seed, jam: jam), games = List<Game>()
   for number in 1..=8 {
-    expect game.press("").contains("Crate {number} of 8")
-    games.push(game.moved_to((80, 24)))
+    expect game.text().contains("Crate {number} of 8")
+    games.push(game.fork())
     _ = game.press("1\rn")
   }
 

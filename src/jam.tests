@@ -7,7 +7,7 @@ pub const replacement_message = "This crate was replaced because of the jam."
 
 test "Space along the jam is refused for free, and the beam swings on through it" {
   var game = start(7, jam: 2)
-  expect game.press("").contains("[1] kettle Mk 4") and game.press("").contains("[2] anchor Mk 3")
+  expect game.text().contains("[1] kettle Mk 4") and game.text().contains("[2] anchor Mk 3")
   refused = game.press("{right}{right} ")
   expect refused.contains("That direction is jammed") and refused.contains("Power ■ ■ ■")
   expect refused.contains("Beam 30° · sharpened") and not refused.contains("profile")
@@ -28,14 +28,14 @@ test "the jam holds from the opposite side, and when the power has run out" {
   _ = plain.press(scans)
   expect readback.read(game.settle()).cell_colors(:left)
     == readback.read(plain.settle()).cell_colors(:left)
-  expect game.press("").contains("Power · · ·")
+  expect game.text().contains("Power · · ·")
   expect game.press("{left.repeat(4)} ").contains("That direction is jammed")
   expect game.press("{right}{right} ").contains("no power for another")
 }
 
 test "the beam starts at 0° even if that's jammed" {
   var game = start(1, jam: 0)
-  expect game.press("").contains("[1] kettle Mk 3") and game.press("").contains("[2] anchor Mk 3")
+  expect game.text().contains("[1] kettle Mk 3") and game.text().contains("[2] anchor Mk 3")
   refused = game.press(" ")
   expect refused.contains("Beam 0°") and refused.contains("That direction is jammed")
   expect game.press("{up} ").contains("profile 90°")
@@ -64,28 +64,30 @@ test "a jam lasts the whole shift, and is kept for the next shift" {
 
 test "without a jam, no screen mentions one, and 30° is scanned" {
   var game = start(7)
-  expect game.press("{right}{right} ").contains("profile 30°")
-  for keys in ["", "1c", "\rn" + "1\rn".repeat(7)] { expect not game.press(keys).contains("jam") }
+  expect game.press("{right}{right} ").contains("profile 30°") and not game.text().contains("jam")
+  for keys in ["1c", "\rn" + "1\rn".repeat(7)] { expect not game.press(keys).contains("jam") }
 }
 
 test "without a jam, no screen of a shift speaks of one, or of a replacement" {
   var game = start(4)
-  expect game.press("").contains("[1] kettle Mk 2") and game.press("").contains("[2] anchor Mk 4")
+  expect game.text().contains("[1] kettle Mk 2") and game.text().contains("[2] anchor Mk 4")
+  var screens: List<Text> = [game.text()]
   for _ in 1..=8 {
-    for keys in ["", "?", "? ", "1c", "\r", "n"] {
-      screen = game.press(keys).lower_ascii()
-      expect not screen.contains("jam") and not screen.contains("replace")
-    }
+    for keys in ["?", "? ", "1c", "\r", "n"] { screens.push(game.press(keys)) }
   }
 
-  expect game.press("").contains("End of the shift") and not game.press("").contains("*")
+  for word in ["jam", "replace"] {
+    expect not screens.any(screen => screen.lower_ascii().contains(word))
+  }
+
+  expect game.text().contains("End of the shift") and not game.text().contains("*")
 }
 
 // Names these items, with no scans. Returns the numbers of the crates that arrived as replaced.
 fn announced_crates(edit game: Game, picks: [Int]) -> List<Int> {
   var announced = List<Int>()
   for at, pick in picks {
-    if game.press("").contains(replacement_message) { announced.push(at + 1) }
+    if game.text().contains(replacement_message) { announced.push(at + 1) }
     _ = game.press("{pick}\rn")
   }
 
@@ -94,9 +96,9 @@ fn announced_crates(edit game: Game, picks: [Int]) -> List<Int> {
 
 test "a replacement arrives with a message that says so" {
   var game = start(4, jam: 6)
-  arrival = game.press("")
+  arrival = game.text()
   expect arrival.contains("[1] kettle Mk 2") and arrival.contains("[2] anchor Mk 1")
-  expect arrival.lines()[0].words().list().join(" ")
+  expect readback.squeezed_lines(arrival)[0]
     == "Crate 1 of 8: First day Power ■ ■ ■ 90° jammed Score 0"
   expect arrival.lines()[23].trim()
     == "←→ swing  Space scan  1-2 pick  c compare  Enter open  f filter  ? help  q quit"
@@ -110,8 +112,8 @@ test "without colors, each replacement has its message" {
 }
 
 test "a crate that's kept with other angles isn't called replaced" {
-  var game = start(15, jam: 6), plain = start(15), missed = game.moved_to((80, 24))
-  expect game.press("").contains("[1] kettle Mk 3") and game.press("").contains("[2] anchor Mk 2")
+  var game = start(15, jam: 6), plain = start(15), missed = game.fork()
+  expect game.text().contains("[1] kettle Mk 3") and game.text().contains("[2] anchor Mk 2")
   expect missed.press("1\r").lines().any(line => line.trim().ends_with("Solvable at 0° 45°"))
   expect plain.press("1\r").contains("A miss") and plain.peek().plan.has(6)
   expect announced_crates(edit game, [1; 8]).is_empty()

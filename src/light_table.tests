@@ -109,12 +109,12 @@ fn scanner_and_header(edit game: Game) -> List<(List<Char>, List<tui.Style>)> {
 
 // Plays the keys, and plays them again without those of the table.
 fn expect_table_follows(dealt: Game, keys: [Key]) {
-  var game = dealt.moved_to((80, 24)), without_table = dealt.moved_to((80, 24))
+  var game = dealt.fork(), without_table = dealt.fork()
   lineup = dealt.app.shift.round.lineup()
   var notes = Notepad { count: lineup.size }
   for key in keys {
     _ = game.press(key.bytes)
-    _ = without_table.press(if key.is_for_table { "" } else { key.bytes })
+    if not key.is_for_table { _ = without_table.press(key.bytes) }
     notes.press(key)
     expect scanner_and_header(edit game) == scanner_and_header(edit without_table)
     if notes.rival > 0 {

@@ -40,13 +40,13 @@ test "each silhouette stands over its own label, at the picture's scale, and its
   size = each(sizes)
   for dealt in every_crate(4) {
     lineup = dealt.app.shift.round.lineup()
-    var game = dealt.moved_to(size)
-    screen = readback.read(game.render())
+    var game = dealt.fork(size)
+    screen = game.screen()
     crate_side = screen.find_crate(:left).side
     expect_lineup(screen, lineup, none, crate_side)
     for at, item in lineup {
       expect game.press("{at + 1}").contains("Enter names the {item.name()} and")
-      expect_lineup(readback.read(game.render()), lineup, at, crate_side)
+      expect_lineup(game.screen(), lineup, at, crate_side)
     }
   }
 }
@@ -76,13 +76,13 @@ test "a struck candidate keeps its place, dimmed and marked, with or without col
   size = each(sizes)
   for dealt in every_crate(4) {
     lineup = dealt.app.shift.round.lineup()
-    var game = dealt.moved_to(size)
-    before = readback.read(game.render())
+    var game = dealt.fork(size)
+    before = game.screen()
     crate_side = before.find_crate(:left).side
     _ = game.press("1c" + "x".repeat(lineup.size - 1))
-    screen = readback.read(game.render())
+    screen = game.screen()
     game.has_colors = false
-    plain = readback.read(game.render())
+    plain = game.screen()
     for at in 1..lineup.size {
       text = "x {label(at + 1, lineup[at])}"
       expect stands_over(screen, text, shape_in_crate(lineup[at], crate_side), dimmed)

@@ -2,6 +2,7 @@
 import ./beam { Direction }
 import ./game { Game, right, start, up }
 import ./jam { replacement_message }
+import ./readback { squeezed_lines }
 
 test "the help fits the smallest screen, and warns that a rating is no promise" {
   var game = start()
@@ -14,15 +15,15 @@ test "the help fits the smallest screen, and warns that a rating is no promise" 
 test "a whole shift ends with a report, and then another can start" {
   var game = start(5)
   for number in 1..=8 {
-    expect game.press("").contains("Crate {number} of 8")
+    expect game.text().contains("Crate {number} of 8")
     answer = game.peek().answer
     choice = if number == 8 { (answer + 1) % 4 } else { answer }
     _ = game.press(" {up} {choice + 1}\rn")
   }
 
   // Seven right answers, which saved 1, 2, 3, 3, 3, 3 and 4 scans.
-  report = game.press("")
-  expect report.lines().any(line => line.words().list() == ["Total", "1175"])
+  report = game.text()
+  expect squeezed_lines(report).has("Total 1175")
   expect report.contains("missed") and report.contains("chief inspector")
   expect report.contains("--seed 5.")
 
@@ -48,7 +49,7 @@ test "the report and the running score say how each crate went" {
     _ = game.press("n")
   }
 
-  report = game.press("").lines().map(line => line.words().list().join(" ")).join("\n")
+  report = squeezed_lines(game.text()).join("\n")
   expect report.contains("{rows.join("\n")}\n\nTotal {total}\n")
 }
 
@@ -65,7 +66,7 @@ test "each new shift from the report has a fresh seed" {
 test "the report's line on replaying has the jam, if there is one" {
   var jammed = start(7, jam: 9), plain = start(7)
   report = jammed.name_each([1, 1, 2, 4, 4, 1, 3, 3])
-  expect report.lines().any(line => line.words().list() == ["Total", "1775"])
+  expect squeezed_lines(report).has("Total 1775")
   expect report.contains("start with --seed 7 --jam 135.")
   expect plain.name_each([1; 8]).contains("start with --seed 7.")
 }
@@ -83,7 +84,7 @@ fn marked_rows(report: Str) -> List<Text> {
 test "a replacement is marked in the report even if it's missed" {
   var game = start(4, jam: 6)
   report = game.name_each([1; 8])
-  rows = report.lines().map(line => line.words().list().join(" "))
+  rows = squeezed_lines(report)
   expect marked_rows(report) == ["First day"] and rows.has(footnote)
   expect rows.has("First day * anchor Mk 1 0 of 3 missed") and rows.has("Total 225")
   expect report.contains("start with --seed 4 --jam 90.")
@@ -94,7 +95,7 @@ test "without colors, each replacement has its mark" {
   game.has_colors = false
   report = game.name_each([2, 3, 2, 4, 4, 1, 3, 3])
   expect marked_rows(report) == ["First day", "Odds and ends", "Loose bolts"]
-  expect report.lines().any(line => line.words().list() == ["Total", "1775"])
+  expect squeezed_lines(report).has("Total 1775")
 }
 
 test "a crate that's kept with other angles has no mark" {
@@ -114,7 +115,7 @@ fn expect_told_of_differences(edit game: Game, picks: [u8]) {
       lineup != plain.app.shift.round.lineup() or game.peek().contents != plain.peek().contents
     if differs { differing.push(title) }
 
-    for screen in [game.press(""), game.settle().text()] {
+    for screen in [game.text(), game.settle().text()] {
       expect screen.contains(replacement_message) == differs
         and screen.contains("replace") == differs
     }
@@ -123,7 +124,7 @@ fn expect_told_of_differences(edit game: Game, picks: [u8]) {
     _ = plain.press("1\rn")
   }
 
-  report = game.press("")
+  report = game.text()
   expect marked_rows(report) == differing
   expect report.count(footnote) == if differing.is_empty() { 0 } else { 1 }
   expect_columns_lined_up(report, game.app.shift.log.map(entry => entry.contents.name()))

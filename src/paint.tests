@@ -32,8 +32,8 @@ table symbol_of(color: u8) -> Char? {
 
 // The other tests read the colored screen back cell for cell, so this carries them over.
 fn expect_same_without_colors(game: Game, size: (Int, Int)) {
-  var colored = game.moved_to(size), plain = game.moved_to(size, has_colors: false)
-  (screen, shaded) = (readback.read(colored.render()), readback.read(plain.render()))
+  var colored = game.fork(size), plain = game.fork(size, has_colors: false)
+  (screen, shaded) = (colored.screen(), plain.screen())
   glyphs = readback.shadings.map(line => line.char_list())
   for row, line in screen.glyphs {
     expect shaded.glyphs[row] == List.filled_by(line.size, x => {
@@ -54,9 +54,11 @@ test "without colors, every crate's screens are the same ones in shading charact
   set_time_limit(120s)
   size = each(sizes)
   for dealt in every_crate(8) {
-    var game = dealt.moved_to((80, 24))
+    var game = dealt.fork()
     miss = (game.peek().answer + 1) % game.app.shift.round.lineup().size
-    for keys in ["", "{right} {up} ", "f{miss + 1}", "f\r"] {
+    _ = game.settle()
+    expect_same_without_colors(game, size)
+    for keys in ["{right} {up} ", "f{miss + 1}", "f\r"] {
       _ = game.press(keys)
       _ = game.settle()
       expect_same_without_colors(game, size)

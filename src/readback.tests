@@ -13,6 +13,11 @@ pub fn read(frame: Frame) -> Screen {
   }
 }
 
+// Returns a screen's lines with one space between words, and none at the ends.
+pub fn squeezed_lines(text: Str) -> List<Text> {
+  text.lines().map(line => line.words().list().join(" "))
+}
+
 pub fn Screen.columns(self) -> Int { @glyphs[0].size }
 
 // Returns a pixel's color, or none where there's text. A row of the terminal has two of pixels.

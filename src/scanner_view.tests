@@ -50,7 +50,7 @@ fn sides_with(screen: Screen, ink: Ink, cells_out: Int) -> List<Bool> {
 test "the lamp follows the arrows, and the wall is marked where a scan went through" {
   var game = start(size: each(sizes))
   _ = game.press(up)
-  aimed = readback.read(game.render())
+  aimed = game.screen()
   expect sides_with(aimed, lamp, 2) == [false, true, false, false]
   expect sides_with(aimed, scanned_mark, 1) == [false, false, false, false]
 
@@ -64,14 +64,14 @@ test "the lamp follows the arrows, and the wall is marked where a scan went thro
 // quarters of the cells where it differs from each decoy, as NOTES.md asks of the picture.
 fn expect_solvable_without_colors(dealt: Game, size: (Int, Int)) {
   (truth, lineup) = (dealt.peek(), dealt.app.shift.round.lineup())
-  var game = dealt.moved_to(size)
+  var game = dealt.fork(size)
   for direction in truth.plan {
     _ = game.press("{right.repeat(direction - game.app.position)} ")
   }
 
   crate = readback.read(game.settle()).find_crate(:left)
   game.has_colors = false
-  looks = readback.read(game.render()).looks(crate)
+  looks = game.screen().looks(crate)
 
   answer = lineup[truth.answer]
   for decoy in lineup {

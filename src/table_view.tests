@@ -43,9 +43,9 @@ fn expected_glyph(upper: Pixel, lower: Pixel) -> Char {
 // colors of each one's unshared pixels.
 fn expect_pair(edit game: Game, pick: Int, rival: Int, colors: [u8]) -> List<List<u8>> {
   game.has_colors = false
-  plain = readback.read(game.render())
+  plain = game.screen()
   game.has_colors = true
-  screen = readback.read(game.render())
+  screen = game.screen()
   expect screen.compared() == (pick, rival) and plain.compared() == (pick, rival)
 
   (lineup, crate_side) = (game.app.shift.round.lineup(), screen.find_crate(:left).side)
@@ -102,7 +102,7 @@ test "after a scan, the real key's teeth are the brighter ones, and Enter names 
   expect real.all(bright => decoy.all(dark => shade_of(bright) > shade_of(dark)))
 
   expect game.press("f").contains("raw smear")
-  raw = readback.read(game.render()).cell_colors(:left)
+  raw = game.screen().cell_colors(:left)
   expect expect_pair(edit game, 3, 4, raw) != [decoy, real]
 
   expect game.press("4\r").contains("Right! 200 points")
@@ -120,7 +120,7 @@ test "unshared cells keep pace with a scan's wipe, and never show the aiming ray
   whole = readback.read(game.settle()).cell_colors(:left)
 
   _ = game.press(right)
-  expect halfway != whole and readback.read(game.render()).cell_colors(:left) != whole
+  expect halfway != whole and game.screen().cell_colors(:left) != whole
   _ = expect_pair(edit game, 1, 2, whole)
 }
 
@@ -128,7 +128,7 @@ test "at every crate and zoom, the table shows the pair at the picture's scale, 
   set_time_limit(120s)
   size = each(sizes)
   for at, dealt in every_crate(3) {
-    var game = dealt.moved_to(size)
+    var game = dealt.fork(size)
     count = game.app.shift.round.lineup().size
     (pick, rival) = (at % count + 1, (at + 1) % count + 1)
     _ = game.press("{pick}c")
@@ -206,7 +206,7 @@ test "at every crate and zoom, each direction has its rating, and a bar that gro
   set_time_limit(120s)
   (size, full_bar) = [(sizes[0], 7), (sizes[1], 17), (sizes[2], 27), (sizes[3], 37)][each(0..4)]
   for dealt in every_crate(3) {
-    var game = dealt.moved_to(size)
+    var game = dealt.fork(size)
     _ = game.press("1c")
     lineup = copy game.app.shift.round.lineup()
     for direction, listed in game.ratings() {

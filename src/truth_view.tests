@@ -31,9 +31,9 @@ test "every crate opens beside the player's picture, with its packing, at every 
     seen = picture.sharpened(scans)
     for pick, named in lineup {
       // It's opened while a scan is still being wiped in, and the rays are over the picture.
-      var game = dealt.moved_to(size)
+      var game = dealt.fork(size)
       text = game.press(" {up}{right} {right}{pick + 1}\r")
-      screen = readback.read(game.render())
+      screen = game.screen()
       expect screen.shows_picture(seen)
       expect screen.cell_colors(:right)
         == expected_colors(truth.contents, lineup[truth.answer], named)
@@ -53,7 +53,7 @@ test "every crate opens beside the player's picture, with its packing, at every 
 test "the legend's colors are those of the marks" {
   var game = start(size: each(sizes))
   _ = game.press("{2 - game.peek().answer}\r")
-  screen = readback.read(game.render())
+  screen = game.screen()
   for (meaning, ink) in [("there, but not", overlooked_ink), ("in your pick, but", imagined_ink)] {
     (column, row) = screen.find(meaning) else panic("a miss has a legend")
     expect screen.pixel(column - 2, 2 * row) == ink.color
@@ -75,10 +75,10 @@ fn legend_glyph(screen: Screen, meaning: Str) -> Char {
 }
 
 test "without colors, a miss marks an anchor's flukes and feet, and not the scrap" {
-  var game = every_crate(1676)[7].moved_to((80, 24), has_colors: false)
+  var game = every_crate(1676)[7].fork(has_colors: false)
   expect game.press("3\r").contains("Inside: the anchor Mk 1")
 
-  screen = readback.read(game.render())
+  screen = game.screen()
   inside = screen.glyphs[3..16].flat_map(row => copy row[46..74])
 
   // Each fluke takes up five characters, and each foot three.
@@ -168,7 +168,7 @@ test "opening the crate shows what was scanned, beside the player's picture" {
   expect screen.contains("Right! 125 points") and screen.contains("Score 125")
   expect screen.contains("Inside: the {game.app.shift.round.lineup()[truth.answer].name()}")
 
-  opened = readback.read(game.render())
+  opened = game.screen()
   shown: Contents = opened.cell_colors(:right).map(color => {
     if color == item_ink.color { 8 } else { 0 }
   })
@@ -187,7 +187,7 @@ test "a miss shows where the named item differs, and which angles would have wor
   )
 
   named = copy game.app.shift.round.lineup()[1 - truth.answer]
-  for cell, color in readback.read(game.render()).cell_colors(:right) {
+  for cell, color in game.screen().cell_colors(:right) {
     is_there = truth.contents[cell] == 8
     expect (color == overlooked_ink.color) == (is_there and not named.fills(cell))
     expect (color == imagined_ink.color) == (named.fills(cell) and not is_there)
@@ -199,10 +199,10 @@ test "a miss shows where the named item differs, and which angles would have wor
 test "on the smallest screen, the picture and the opened crate have a pixel for each cell" {
   var game = start()
   picture_at = readback.Square { left: 6, top: 5, side: 28 }
-  expect readback.read(game.render()).find_crate(:left) == picture_at
+  expect game.screen().find_crate(:left) == picture_at
 
   _ = game.press("1\r")
-  screen = readback.read(game.render())
+  screen = game.screen()
   expect screen.find_crate(:left) == picture_at
   expect screen.find_crate(:right) == readback.Square { ..picture_at, left: 46 }
 }

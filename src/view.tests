@@ -3,13 +3,18 @@ import clock { FakeRandom }
 import ./game { Game, down, every_crate, left, right, sizes, start, up }
 import ./round
 
+fn first_screen() -> Text {
+  var game = start()
+  game.text()
+}
+
 fn screen_after(keys: Str) -> Text {
   var game = start()
   game.press(keys)
 }
 
 test "the arrows swing the beam all the way around" {
-  expect screen_after("").contains("Beam 0°")
+  expect first_screen().contains("Beam 0°")
   expect screen_after(right + right).contains("Beam 30°")
   expect screen_after(left).contains("Beam 345°")
   expect screen_after(up + right).contains("Beam 105°")
@@ -17,7 +22,7 @@ test "the arrows swing the beam all the way around" {
 }
 
 test "Space takes a scan, which uses power and draws a profile" {
-  expect screen_after("").contains("Power ■ ■ ■") and not screen_after("").contains("█")
+  expect first_screen().contains("Power ■ ■ ■") and not first_screen().contains("█")
   var game = start()
   _ = game.press("{right} ")
   screen = game.wait(1s).text()
@@ -34,14 +39,14 @@ test "a small terminal is asked to grow, and spends no scans" {
   var game = start(size: (79, 24))
   expect game.press(" ").contains("at least 80 by 24")
   game.session.resize((80, 24))
-  expect game.press("").contains("Power ■ ■ ■")
+  expect game.text().contains("Power ■ ■ ■")
 }
 
 test "a small terminal ignores every key but q" {
   var game = start(size: each((79, 24), (80, 23), (1, 1)))
   _ = game.press("{right} f1\rn?")
   game.session.resize((80, 24))
-  expect game.press("") == screen_after("")
+  expect game.text() == first_screen()
 
   game.session.resize((40, 10))
   _ = game.press("q")
@@ -49,25 +54,25 @@ test "a small terminal ignores every key but q" {
 }
 
 test "a number picks from the lineup, and only Enter names it" {
-  expect screen_after("").contains("[1] kettle") and screen_after("").contains("[2] anchor")
+  expect first_screen().contains("[1] kettle") and first_screen().contains("[2] anchor")
   expect screen_after("12").contains("> [2] anchor") and screen_after(" 2").contains("150 points")
-  expect screen_after("\r") == screen_after("") and screen_after("3\r") == screen_after("")
+  expect screen_after("\r") == first_screen() and screen_after("3\r") == first_screen()
 }
 
 test "the help hides the game until it's closed" {
   expect screen_after("?").contains("Every crate can be solved")
-  expect screen_after("? 1\r?") == screen_after("")
+  expect screen_after("? 1\r?") == first_screen()
 }
 
 test "n only leaves a crate that's open" {
-  expect screen_after("n") == screen_after("")
+  expect screen_after("n") == first_screen()
   next = screen_after("{right} 1\rn")
   expect next.contains("Crate 2 of 8") and next.contains("Beam 0°") and not next.contains("> [")
 }
 
 test "a line feed opens the crate once there's a pick, and then leaves it open" {
   var game = start(7)
-  sealed = game.press("")
+  sealed = game.text()
   expect game.press("\n") == sealed
 
   opened = game.press("1\n")
@@ -100,7 +105,7 @@ test "no keys, at any size, break the game" (choices: Choices, wider: u8, taller
   for choice in choices {
     send_active_event(edit game, choice)
     game.session.advance(100ms)
-    expect game.render().text().contains("q quit")
+    expect game.text().contains("q quit")
   }
 }
 
@@ -110,7 +115,7 @@ data Outcome { screen: List<List<tui.Run>>, round: round.Round, has_quit: Bool }
 // Presses this key in a copy of the game, on a terminal of this size, and then looks at it on one
 // that's large enough. A new shift gets the same seed each time.
 fn outcome_of(key: Str, game: Game, size: (Int, Int)) -> Outcome {
-  var twin = game.moved_to(size)
+  var twin = game.fork(size)
   with Random = FakeRandom.new() { _ = twin.press(key) }
   twin.session.resize((80, 24))
   screen = twin.render().runs()
