@@ -132,12 +132,16 @@ test "at every crate, games whose scans agree look the same until the crate is o
 
 test "with a jam too, games whose scans agree look the same until the crate is opened" {
   set_time_limit(120s)
-  expect_secret_kept(every_crate(2, jam: 6), at_the_table[..] + ["{down}{down} ", "{down} "])
+  expect_secret_kept(
+    every_crate(2, jam_degrees: 90),
+    at_the_table[..] + ["{down}{down} ", "{down} "],
+  )
 }
 
 test "replacements whose scans agree look the same until the crate is opened" {
   set_time_limit(120s)
-  replacements = every_crate(7, jam: 6).filter(game => game.app.shift.round.is_replacement())
+  replacements =
+    every_crate(7, jam_degrees: 90).filter(game => game.app.shift.round.is_replacement())
   expect replacements.size == 3
   expect_secret_kept(replacements, at_the_lineup)
 }

@@ -16,7 +16,7 @@ table Key     | bytes: Str | steps: Int {
 // What a player could keep track of on paper. Angles are in degrees.
 data Notepad {
   allowance: Int,
-  jam: Int? = none,
+  jam_degrees: Int? = none,
   beam: Int = 0,
   scanned: List<Int> = [],
   is_filter_on: Bool = true,
@@ -25,7 +25,7 @@ data Notepad {
 fn Notepad.press(edit self, key: Key) {
   @beam = (@beam + 15 * key.steps + 360) % 360
   if key is :filter { @is_filter_on = not @is_filter_on }
-  if key is :space and @scanned.size < @allowance and @beam % 180 != @jam {
+  if key is :space and @scanned.size < @allowance and @beam % 180 != @jam_degrees {
     @scanned.push_unique(@beam % 180)
   }
 }
@@ -81,9 +81,9 @@ fn expect_scanner(frame: Frame, notes: Notepad, contents: Contents) {
   )
 }
 
-fn expect_scanner_follows(edit game: Game, keys: [Key], jam: Int? = none) {
+fn expect_scanner_follows(edit game: Game, keys: [Key], jam_degrees: Int? = none) {
   contents = game.peek().contents
-  var notes = Notepad { allowance: game.app.shift.level.allowance, jam }
+  var notes = Notepad { allowance: game.app.shift.level.allowance, jam_degrees }
   for key in keys {
     _ = game.press(key.bytes)
     notes.press(key)
@@ -137,14 +137,14 @@ test "with any jam too, the scanner follows a player's notes" (
   jam: beam.Direction,
 ) {
   set_time_limit(120s)
-  var game = start(seed, jam: jam)
-  expect_scanner_follows(edit game, keys, jam: 15 * jam)
+  var game = start(seed, jam_degrees: 15 * jam)
+  expect_scanner_follows(edit game, keys, jam_degrees: 15 * jam)
 }
 
 test "the top line names the jam at every crate, wherever the beam is, and hides nothing" {
   set_time_limit(120s)
   has_colors = each(true, false)
-  for at, dealt in every_crate(7, jam: 9) {
+  for at, dealt in every_crate(7, jam_degrees: 135) {
     var game = dealt.fork(has_colors: has_colors)
     level = game.app.shift.level
     header = "Crate {at + 1} of 8: {level.title} Power {"■ ".repeat(level.allowance)}135° jammed "

@@ -2,7 +2,7 @@
 import extra/term_ui as ui
 import extra/tui { Frame }
 import ./app { App }
-import ./beam { Direction }
+import ./beam
 import ./readback
 import ./round
 import ./sealed { Truth }
@@ -20,7 +20,9 @@ pub const sizes: List<(Int, Int)> = [(80, 24), (121, 37), (160, 61), (203, 57)]
 // A game that runs with no terminal.
 pub data Game { app: App, session: ui.Session, has_colors: Bool = true }
 
-pub fn start(seed: u32 = 1, size: (Int, Int) = (80, 24), jam: Direction? = none) -> Game {
+// The jam is given as it is to --jam.
+pub fn start(seed: u32 = 1, size: (Int, Int) = (80, 24), jam_degrees: Int? = none) -> Game {
+  jam = jam_degrees.map(angle => beam.direction_at(angle) else panic("{angle}° can't be jammed"))
   Game { app: App.new(seed, jam), session: ui.Session.new(size) }
 }
 
@@ -84,8 +86,8 @@ pub fn Game.fork(self, size: (Int, Int) = (80, 24), has_colors: Bool = true) -> 
 }
 
 // Returns a new game at each crate of a shift.
-pub fn every_crate(seed: u32, jam: Direction? = none) -> List<Game> {
-  var game = start(seed, jam: jam), games = List<Game>()
+pub fn every_crate(seed: u32, jam_degrees: Int? = none) -> List<Game> {
+  var game = start(seed, jam_degrees: jam_degrees), games = List<Game>()
   for number in 1..=8 {
     expect game.text().contains("Crate {number} of 8")
     games.push(game.fork())

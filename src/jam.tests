@@ -6,7 +6,7 @@ import ./readback
 pub const replacement_message = "This crate was replaced because of the jam."
 
 test "Space along the jam is refused for free, and the beam swings on through it" {
-  var game = start(7, jam: 2)
+  var game = start(7, jam_degrees: 30)
   expect game.text().contains("[1] kettle Mk 4") and game.text().contains("[2] anchor Mk 3")
   refused = game.press("{right}{right} ")
   expect refused.contains("That direction is jammed") and refused.contains("Power ■ ■ ■")
@@ -19,7 +19,7 @@ test "Space along the jam is refused for free, and the beam swings on through it
 }
 
 test "the jam holds from the opposite side, and when the power has run out" {
-  var game = start(7, jam: 2), plain = start(7)
+  var game = start(7, jam_degrees: 30), plain = start(7)
   opposite = game.press("{up}{up}{right}{right} ")
   expect opposite.contains("Beam 210°") and opposite.contains("That direction is jammed")
 
@@ -34,7 +34,7 @@ test "the jam holds from the opposite side, and when the power has run out" {
 }
 
 test "the beam starts at 0° even if that's jammed" {
-  var game = start(1, jam: 0)
+  var game = start(1, jam_degrees: 0)
   expect game.text().contains("[1] kettle Mk 3") and game.text().contains("[2] anchor Mk 3")
   refused = game.press(" ")
   expect refused.contains("Beam 0°") and refused.contains("That direction is jammed")
@@ -43,14 +43,14 @@ test "the beam starts at 0° even if that's jammed" {
 }
 
 test "a miss lists angles that avoid the jam" {
-  var plain = start(7), jammed = start(7, jam: 1)
+  var plain = start(7), jammed = start(7, jam_degrees: 15)
   expect plain.press("2\r").contains("Solvable at 15° 90° 150°")
   angles = jammed.peek().plan.map(direction => "{direction * 15}°")
   expect jammed.press("2\r").contains("Solvable at {angles.join(" ")}") and not angles.has("15°")
 }
 
 test "a jam lasts the whole shift, and is kept for the next shift" {
-  var game = start(7, jam: 9)
+  var game = start(7, jam_degrees: 135)
   try_the_jam = "{up}{right.repeat(3)} "
   for number in [1, 1, 2, 4, 4, 1, 3, 3] {
     expect game.press(try_the_jam).contains("That direction is jammed")
@@ -95,7 +95,7 @@ fn announced_crates(edit game: Game, picks: [Int]) -> List<Int> {
 }
 
 test "a replacement arrives with a message that says so" {
-  var game = start(4, jam: 6)
+  var game = start(4, jam_degrees: 90)
   arrival = game.text()
   expect arrival.contains("[1] kettle Mk 2") and arrival.contains("[2] anchor Mk 1")
   expect readback.squeezed_lines(arrival)[0]
@@ -106,13 +106,13 @@ test "a replacement arrives with a message that says so" {
 }
 
 test "without colors, each replacement has its message" {
-  var game = start(7, jam: 6)
+  var game = start(7, jam_degrees: 90)
   game.has_colors = false
   expect announced_crates(edit game, [2, 3, 2, 4, 4, 1, 3, 3]) == [1, 2, 5]
 }
 
 test "a crate that's kept with other angles isn't called replaced" {
-  var game = start(15, jam: 6), plain = start(15), missed = game.fork()
+  var game = start(15, jam_degrees: 90), plain = start(15), missed = game.fork()
   expect game.text().contains("[1] kettle Mk 3") and game.text().contains("[2] anchor Mk 2")
   expect missed.press("1\r").lines().any(line => line.trim().ends_with("Solvable at 0° 45°"))
   expect plain.press("1\r").contains("A miss") and plain.peek().plan.has(6)
@@ -120,7 +120,7 @@ test "a crate that's kept with other angles isn't called replaced" {
 }
 
 test "the message outlasts waiting, a resize, the help and swinging, until a scan or a pick" {
-  var game = start(4, size: (79, 24), jam: 6)
+  var game = start(4, size: (79, 24), jam_degrees: 90)
   _ = game.press(" 1")
   game.session.resize((80, 24))
   expect game.wait(2s).text().contains(replacement_message)

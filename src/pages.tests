@@ -64,7 +64,7 @@ test "each new shift from the report has a fresh seed" {
 }
 
 test "the report's line on replaying has the jam, if there is one" {
-  var jammed = start(7, jam: 9), plain = start(7)
+  var jammed = start(7, jam_degrees: 135), plain = start(7)
   report = jammed.name_each([1, 1, 2, 4, 4, 1, 3, 3])
   expect squeezed_lines(report).has("Total 1775")
   expect report.contains("start with --seed 7 --jam 135.")
@@ -82,7 +82,7 @@ fn marked_rows(report: Str) -> List<Text> {
 }
 
 test "a replacement is marked in the report even if it's missed" {
-  var game = start(4, jam: 6)
+  var game = start(4, jam_degrees: 90)
   report = game.name_each([1; 8])
   rows = squeezed_lines(report)
   expect marked_rows(report) == ["First day"] and rows.has(footnote)
@@ -91,7 +91,7 @@ test "a replacement is marked in the report even if it's missed" {
 }
 
 test "without colors, each replacement has its mark" {
-  var game = start(7, jam: 6)
+  var game = start(7, jam_degrees: 90)
   game.has_colors = false
   report = game.name_each([2, 3, 2, 4, 4, 1, 3, 3])
   expect marked_rows(report) == ["First day", "Odds and ends", "Loose bolts"]
@@ -99,7 +99,7 @@ test "without colors, each replacement has its mark" {
 }
 
 test "a crate that's kept with other angles has no mark" {
-  var game = start(15, jam: 6)
+  var game = start(15, jam_degrees: 90)
   report = game.name_each([1; 8])
   expect not report.contains("*") and not report.lower_ascii().contains("replace")
 }
@@ -148,14 +148,15 @@ test "a crate is called replaced exactly when it isn't the one that's dealt with
   has_colors: Bool,
 ) {
   set_time_limit(120s)
-  var game = start(seed, jam: other_jam else 6)  // Only 90° replaces many crates.
+  angle = other_jam.map(direction => 15 * direction) else 90  // Only 90° replaces many crates.
+  var game = start(seed, jam_degrees: angle)
   game.has_colors = has_colors
   expect_told_of_differences(edit game, picks)
 }
 
 test "a new shift has its own messages and marks, and none from the last" {
   set_time_limit(120s)
-  var game = start(7, jam: 6)
+  var game = start(7, jam_degrees: 90)
   for _ in 0..2 {
     expect_told_of_differences(edit game, [0; 8])
     expect game.press("\r").contains("Crate 1 of 8")

@@ -8,15 +8,21 @@ fn best_match(lineup: [Item], seen: picture.Picture) -> Size? {
   })
 }
 
+fn expect_solvable(crate: Crate, jam: Direction?) {
+  truth = crate.open()
+  expect crate.jam == jam and truth.plan.all(direction => direction != jam)
+  expect Set.of(truth.plan).size == truth.plan.size <= crate.allowance
+
+  seen = picture.sharpened(truth.plan.map(direction => crate.scan(direction)))
+  expect best_match(crate.lineup, seen) == truth.answer
+}
+
 test "at every level, the checked angles lead a player to the answer" {
   var rng = random.new(each(1..=4))
   level = each(Level.all)
   crate = deal(level, edit rng)
-  truth = crate.open()
-  expect Set.of(truth.plan).size == level.allowance
-
-  seen = picture.sharpened(truth.plan.map(direction => crate.scan(direction)))
-  expect best_match(crate.lineup, seen) == truth.answer
+  expect crate.open().plan.size == level.allowance
+  expect_solvable(crate, jam: none)
 }
 
 test "either item can be the answer" {
@@ -43,15 +49,6 @@ test "each of four items can be the answer" {
 fn first_crate(seed: u32, jam: Direction?) -> Crate {
   var rng = random.new(seed)
   deal_with_jam(:first_day, jam, seed, edit rng)
-}
-
-fn expect_solvable(crate: Crate, jam: Direction) {
-  truth = crate.open()
-  expect crate.jam == jam and not truth.plan.has(jam)
-  expect Set.of(truth.plan).size == truth.plan.size <= crate.allowance
-
-  seen = picture.sharpened(truth.plan.map(direction => crate.scan(direction)))
-  expect best_match(crate.lineup, seen) == truth.answer
 }
 
 test "at every level, with a checked angle jammed, the new angles lead a player to the answer" {

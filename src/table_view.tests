@@ -188,7 +188,7 @@ test "a direction that's rated 0 is scanned and marked like any other" {
 }
 
 test "the jammed direction is still rated, and has a mark of its own" {
-  var game = start(7, size: each(sizes), jam: 2), plain = start(7)
+  var game = start(7, size: each(sizes), jam_degrees: 30), plain = start(7)
   game.has_colors = each(true, false)
   expect game.press("1c").contains("> beam  * scanned  ! jammed")
   listed = game.ratings()
