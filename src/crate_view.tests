@@ -181,7 +181,32 @@ test "the screen shows exactly the picture of the scans, with or without the fil
 test "the line of keys is whole on the smallest screen" {
   var game = at_crate(4)
   for (keys, table_key) in [("1", "c compare"), ("c", "c lineup")] {
-    expect game.press(keys).lines()[23].trim()
+    _ = game.press(keys)
+    expect game.line_of_keys()
       == "←→ swing  Space scan  1-4 pick  {table_key}  Enter open  f filter  ? help  q quit"
+  }
+}
+
+test "an open crate's line of keys offers the next crate, or at the last the end of the shift" {
+  var game = start(7)
+  for number in 1..=8 {
+    _ = game.press("1\r")
+    action = if number < 8 { "next crate" } else { "end the shift" }
+    expect game.line_of_keys() == "n {action}  f filter  ? help  q quit"
+    _ = game.press("n")
+  }
+}
+
+test "the message says what's at stake after each scan, and then how the crate went" {
+  var game = start(7)
+  expect game.message() == "Swing the beam with the arrows, and press Space to scan."
+  for (keys, message) in [
+    (Text(" "), "Pick by number for 150 points, or spend 25 on another scan."),
+    ("{up} ", "Pick by number for 125 points, or spend 25 on another scan."),
+    ("{right} ", "That was the last scan. Pick by number, for 100 points."),
+    ("1\r", "Right! 100 points, with 0 scans to spare."),
+  ] {
+    _ = game.press(keys)
+    expect game.message() == message
   }
 }

@@ -36,6 +36,11 @@ pub fn Game.text(edit self) -> Text { @render().text() }
 
 pub fn Game.screen(edit self) -> readback.Screen { readback.read(@render()) }
 
+// The last two rows have the message and the line of keys.
+pub fn Game.message(edit self) -> Text { @text().lines().last_items(2)[0].trim() }
+
+pub fn Game.line_of_keys(edit self) -> Text { @text().lines().last_items(2)[1].trim() }
+
 // Types these keys, and returns the text on the screen.
 pub fn Game.press(edit self, keys: Str) -> Text {
   @session.send_keys(keys)

@@ -100,7 +100,7 @@ test "a replacement arrives with a message that says so" {
   expect arrival.contains("[1] kettle Mk 2") and arrival.contains("[2] anchor Mk 1")
   expect readback.squeezed_lines(arrival)[0]
     == "Crate 1 of 8: First day Power ■ ■ ■ 90° jammed Score 0"
-  expect arrival.lines()[23].trim()
+  expect game.line_of_keys()
     == "←→ swing  Space scan  1-2 pick  c compare  Enter open  f filter  ? help  q quit"
   expect announced_crates(edit game, [1; 8]) == [1]
 }
@@ -128,4 +128,14 @@ test "the message outlasts waiting, a resize, the help and swinging, until a sca
   expect game.press("c").contains("Pick by number first")
   expect game.press(right).contains(replacement_message)
   expect not game.press(each(" ", "1")).contains(replacement_message)
+}
+
+test "a refusal takes the place of a replacement's message, until the beam swings on" {
+  var game = start(4, jam_degrees: 90)
+  expect game.press("{up} ").contains("Power ■ ■ ■")
+  expect game.message() == "That direction is jammed, so no scan was taken."
+  _ = game.press(right)
+  expect game.message() == "{replacement_message} Aim, and press Space to scan."
+  expect game.press(" ").contains("profile 105°")
+  expect game.message() == "Pick by number for 150 points, or spend 25 on another scan."
 }

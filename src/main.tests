@@ -19,6 +19,15 @@ test "q quits, and the terminal is put back" {
   expect Stdout.out.contains("Beam 15°")
 }
 
+test "quitting from the report is a success" {
+  run_as_written()
+  Env.arguments = ["--seed", "7"]
+  Env.trusts_arguments = true  // Other tests damage the arguments, without playing a shift.
+  Stdin.after(1s, "1\rn".repeat(8))
+  Stdin.after(2s, "q")
+  expect main() == 0 and Stdout.out.contains("depot")
+}
+
 test "Ctrl-C isn't a success" {
   run_as_written()
   Stdin.after(1s, "\x03")

@@ -53,6 +53,16 @@ test "the report and the running score say how each crate went" {
   expect report.contains("{rows.join("\n")}\n\nTotal {total}\n")
 }
 
+test "375 points make a crate shaker, and 400 a trainee" {
+  (numbers, total, title) = each(
+    ([1, 1, 1, 1, 1, 2, 1, 1], 375, "crate shaker"),
+    ([1, 2, 2, 1, 1, 2, 1, 1], 400, "trainee"),
+  )
+  var game = start(7)
+  rows = squeezed_lines(game.name_each(numbers))
+  expect rows.has("Total {total}") and rows.has("The depot rates you: {title}.")
+}
+
 test "each new shift from the report has a fresh seed" {
   var game = start(), seeds = Set<u32>()
   for _ in 0..3 {

@@ -1,5 +1,5 @@
 import random
-import ./game { every_crate, right, sizes, start, up }
+import ./game { escape, every_crate, right, sizes, start, up }
 import ./items { Kind, Model }
 import ./levels { Level }
 import ./picture
@@ -205,4 +205,23 @@ test "on the smallest screen, the picture and the opened crate have a pixel for 
   screen = game.screen()
   expect screen.find_crate(:left) == picture_at
   expect screen.find_crate(:right) == readback.Square { ..picture_at, left: 46 }
+}
+
+test "on an open crate, f changes the picture alone, and the help brings back the same screen" {
+  var game = start(7)
+  _ = game.press(" {up} 1\r")
+  expect game.message() == "Right! 125 points, with 1 scan to spare."
+  scans = [beam.Direction(0), 6].map(direction => scan.measure(game.peek().contents, direction))
+  opened = game.screen()
+  expect not opened.shows_picture(picture.smeared(scans))
+
+  expect game.press("f").contains("Beam 90° · profile 90° · raw smear")
+  raw = game.screen()
+  expect raw.shows_picture(picture.smeared(scans))
+  expect raw.cell_colors(:right) == opened.cell_colors(:right)
+  expect raw.glyphs[0] == opened.glyphs[0] and game.text().contains("Score 125")
+
+  expect game.press("?").contains("? back to the game")
+  _ = game.press(escape)
+  expect game.screen() == raw
 }

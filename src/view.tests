@@ -1,6 +1,6 @@
 // Tests that each key does its job, and only on the screens where it should.
 import clock { FakeRandom }
-import ./game { Game, down, every_crate, left, right, sizes, start, up }
+import ./game { Game, down, escape, every_crate, left, right, sizes, start, up }
 import ./round
 
 fn first_screen() -> Text {
@@ -68,6 +68,31 @@ test "n only leaves a crate that's open" {
   expect screen_after("n") == first_screen()
   next = screen_after("{right} 1\rn")
   expect next.contains("Crate 2 of 8") and next.contains("Beam 0°") and not next.contains("> [")
+}
+
+test "the filter stays off for the next crate, and is on again for a new shift" {
+  var game = start(7)
+  _ = game.press(" {up} 1\rf?")
+  _ = game.press(escape)
+  next = game.press("n")
+  expect next.contains("Crate 2 of 8") and next.contains("Beam 0° · raw smear")
+  expect game.name_each([1; 7]).contains("End of the shift")
+
+  again = game.press("\r")
+  expect again.contains("Crate 1 of 8") and again.contains("Beam 0° · sharpened")
+}
+
+test "the report ignores a crate's keys, and q quits it" {
+  var game = start(7)
+  expect game.name_each([1; 8]).contains("End of the shift")
+  report = game.screen()
+  for key in ["?", "n", "f", " ", "1", "c", escape] {
+    _ = game.press(key)
+    expect game.screen() == report and not game.session.has_quit()
+  }
+
+  _ = game.press("q")
+  expect game.session.has_quit()
 }
 
 test "a line feed opens the crate once there's a pick, and then leaves it open" {
