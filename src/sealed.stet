@@ -1,7 +1,7 @@
 // A sealed crate. The answer is private to this module, and only gets out by `scan` or `open`.
 import random { Rng }
+import ./angle_search { has_no_repeats }
 import ./beam { Direction }
-import ./detour
 import ./fairness
 import ./grid { Contents }
 import ./items { Item }
@@ -34,17 +34,8 @@ pub type Crate {
   // A repeated scan is refused, so a plan that relied on one couldn't be followed.
   claim has_no_repeats(@plan)
 
-pub spec fn has_no_repeats(plan: [Direction]) -> Bool {
-  every i in 0..plan.size {
-    every j in 0..i { plan[i] != plan[j] }
-  }
-}
-
 // What's found when a crate is opened. `plan` has the angles that were checked before the deal.
 pub data Truth { answer: Size, contents: Contents, plan: List<Direction> }
-
-// After this many choices of angles, it's quicker to start again with another lineup and packing.
-const plans_to_try = 24
 
 // Keeps drawing crates until one passes the check. The answer is picked only after that, so a
 // player learns nothing about it from the fact that this crate was dealt.
@@ -60,7 +51,7 @@ pub fn deal(level: Level, edit rng: Rng) -> Crate {
   loop {
     lineup = level.draw_lineup(edit rng)
     packing = level.draw_packing(lineup, edit rng)
-    if find_plan(lineup, packing, level.allowance, edit rng) is some(plan) {
+    if angle_search.sample_for_lineup(lineup, packing, level.allowance, edit rng) is some(plan) {
       answer = rng.below(lineup.size)
       return Crate { lineup, allowance: level.allowance, packing, answer, plan }
     }
@@ -83,10 +74,10 @@ pub fn deal_with_jam(level: Level, jam: Direction?, seed: u32, edit rng: Rng) ->
     deal.calls.size == 1 and last deal returned dealt and result == dealt
   }
 
-  // With one, `jammed` alone decides whether the crate is replaced.
+  // With one, `with_angles_avoiding` alone decides whether the crate is replaced.
   claim if jam is not none {
-    Crate.jammed.calls.size == 1
-      and last Crate.jammed returned outcome
+    Crate.with_angles_avoiding.calls.size == 1
+      and last Crate.with_angles_avoiding returned outcome
       and (outcome is none) == (deal.calls.size > 1)
   }
 
@@ -99,7 +90,7 @@ pub fn deal_with_jam(level: Level, jam: Direction?, seed: u32, edit rng: Rng) ->
 
   crate = deal(level, edit rng)
   direction = jam else return crate
-  if crate.jammed(direction) is some(kept) { return kept }
+  if crate.with_angles_avoiding(direction) is some(kept) { return kept }
 
   // Any crate will do now, and dealing another is quicker than searching for new angles.
   var spares = random.stream(seed, 1 + Int(level))  // Stream 0 is the one that `rng` follows.
@@ -109,15 +100,16 @@ pub fn deal_with_jam(level: Level, jam: Direction?, seed: u32, edit rng: Rng) ->
   }
 }
 
-// Returns the same crate, with checked angles that avoid the jam. Returns none unless there would
-// be such angles whichever item was the answer, or else being dealt this crate would be a hint.
-fn Crate.jammed(self, jam: Direction) -> Crate? {
+// Returns the same crate with this jam, and checked angles that avoid it. Returns none unless there
+// would be such angles whichever item was the answer, or else being dealt this crate would be a
+// hint.
+fn Crate.with_angles_avoiding(self, jam: Direction) -> Crate? {
   require @jam is none
 
   claim if result is some(kept) { kept == Crate { ..self, jam, plan: kept.plan } }
 
   if not @plan.has(jam) { return Crate { ..self, jam } }
-  plans = try detour.find_plans(@lineup, @packing, @allowance, jam)
+  plans = try angle_search.try_all_for_each_item(@lineup, @packing, @allowance, jam)
   Crate { ..self, jam, plan: plans[@answer] }
 }
 
@@ -125,40 +117,7 @@ fn Crate.jammed(self, jam: Direction) -> Crate? {
 pub proof fn replacing_ignores_the_answer(a: Crate, b: Crate, jam: Direction) {
   require a.jam is none and a == Crate { ..b, answer: a.answer }
 
-  claim (a.jammed(jam) is none) == (b.jammed(jam) is none)
-}
-
-fn find_plan(
-  lineup: [Item],
-  packing: Contents,
-  allowance: Allowance,
-  edit rng: Rng,
-) -> List<Direction>? {
-  claim if result is some(plan) {
-    plan.size <= allowance and has_no_repeats(plan) and fairness.is_fair(lineup, packing, plan)
-  }
-
-  for _ in 0..plans_to_try {
-    plan = draw_plan(allowance, edit rng)
-    if fairness.is_fair(lineup, packing, plan) { return plan }
-  }
-
-  none
-}
-
-// Picks a direction from each of `count` sectors, since angles that are spread out show the most.
-fn draw_plan(count: Allowance, edit rng: Rng) -> List<Direction> {
-  claim result.size == count and has_no_repeats(result)
-
-  start = rng.below(beam.direction_count)
-  var plan = List<Direction>()
-  for sector in 0..count {
-    first = sector * beam.direction_count / count
-    end = (sector + 1) * beam.direction_count / count
-    plan.push((start + rng.between(first, end - 1)) % beam.direction_count)
-  }
-
-  plan.sorted()
+  claim (a.with_angles_avoiding(jam) is none) == (b.with_angles_avoiding(jam) is none)
 }
 
 pub fn Crate.scan(self, direction: Direction) -> Scan {

@@ -34,12 +34,6 @@ test "either item can be the answer" {
   expect 4 <= firsts <= 16
 }
 
-test "no plan is found for a crate that can't be solved" {
-  var rng = random.new(1)
-  lineup = Level.first_day.draw_lineup(edit rng)
-  expect find_plan(lineup, List.filled(784, 8), 2, edit rng) is none
-}
-
 test "each of four items can be the answer" {
   var rng = random.new(3), answers = Set<Size>()
   for _ in 0..16 { answers.add(deal(:odds_and_ends, edit rng).open().answer) }
@@ -80,7 +74,7 @@ test "a crate is replaced if any item of its lineup needs the jammed direction" 
   (plain, jammed) = (first_crate(seed, none), first_crate(seed, 6))
   expect jammed.lineup != plain.lineup
   expect_solvable(jammed, 6)
-  expect Crate { ..plain, answer: 1 - plain.answer }.jammed(6) is none
+  expect Crate { ..plain, answer: 1 - plain.answer }.with_angles_avoiding(6) is none
 }
 
 test "either item can be a replacement's answer, whichever was in the crate that it replaced" {

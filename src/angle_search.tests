@@ -1,3 +1,5 @@
+import random
+
 const empty: Contents = List.filled(784, 0)
 
 // These two differ only in how high the hammer's grip is.
@@ -31,7 +33,7 @@ test "the search leaves out no set of directions, and starts each size with an e
 
 test "the angles that are found avoid the jam, and solve the crate" {
   jam = each(0..12)
-  plans = find_plans(grips, empty, 5, jam) else panic("five scans are enough")
+  plans = try_all_for_each_item(grips, empty, 5, jam) else panic("five scans are enough")
   expect plans.size == 2
   for at, plan in plans {
     expect plan.size <= 5 and not plan.has(jam) and solves(grips, plan, at)
@@ -45,10 +47,16 @@ test "the search gives up just when some item can't be found by any choice of an
     for anchor in items.Model.all {
       lineup = [Item { kind: :kettle, model: kettle }, Item { kind: :anchor, model: anchor }]
       is_solvable = [0, 1].all(at => choices(3, 6).any(plan => solves(lineup, plan, at)))
-      expect (find_plans(lineup, empty, 3, 6) is not none) == is_solvable
+      expect (try_all_for_each_item(lineup, empty, 3, 6) is not none) == is_solvable
       outcomes.add(is_solvable)
     }
   }
 
   expect outcomes.size == 2
+}
+
+test "no plan is found for a crate that can't be solved" {
+  var rng = random.new(1)
+  lineup = levels.Level.first_day.draw_lineup(edit rng)
+  expect sample_for_lineup(lineup, List.filled(784, 8), 2, edit rng) is none
 }
