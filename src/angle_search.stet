@@ -27,12 +27,14 @@ pub fn sample_for_lineup(
   edit rng: random.Rng,
 ) -> List<Direction>? {
   claim if result is some(plan) {
-    plan.size <= allowance and has_no_repeats(plan) and fairness.is_fair(lineup, packing, plan)
+    plan.size <= allowance
+      and has_no_repeats(plan)
+      and fairness.separates_every_item(lineup, packing, plan)
   }
 
   for _ in 0..plans_to_try {
     plan = draw_plan(allowance, edit rng)
-    if fairness.is_fair(lineup, packing, plan) { return plan }
+    if fairness.separates_every_item(lineup, packing, plan) { return plan }
   }
 
   none
@@ -93,7 +95,7 @@ pub fn try_all_for_each_item(
       plan.size <= allowance
         and has_no_repeats(plan)
         and not plan.has(jam)
-        and fairness.shows_up(lineup, packing, plan, at)
+        and fairness.separates_one_item(lineup, packing, plan, at)
     }
   }
 
@@ -103,7 +105,7 @@ pub fn try_all_for_each_item(
       plan = plan_of(bits)
       plan.size <= allowance
         and not plan.has(jam)
-        and fairness.singles_out(lineup, packing, plan, at)
+        and fairness.check_separates_one_item(lineup, packing, plan, at)
     })
 
     plans.push(plan_of(bits))

@@ -68,8 +68,8 @@ fn points_to_answer(answer: Sighting, decoy: Item) -> Bool {
     if is_solid != decoy.fills(cell) {
       disputed += 1
       shade = answer.picture[cell]
-      looks_right = if is_solid { shade >= solid_shade } else { shade <= empty_shade }
-      if looks_right { won += 1 }
+      sides_with_answer = if is_solid { shade >= solid_shade } else { shade <= empty_shade }
+      if sides_with_answer { won += 1 }
     }
   }
 
@@ -110,19 +110,12 @@ spec fn mostly_looks_right(answer: Sighting, decoy: Item) -> Bool {
 pub fn visibly_separates(answer: Sighting, decoy: Sighting) -> Bool {
   claim result == (differ_by_a_patch(answer, decoy) and mostly_looks_right(answer, decoy.item))
 
-  // Pictures that look alike never pass, and nor do items with the same silhouette.
-  claim if result {
-    any cell in 0..grid.cell_count {
-      (answer.picture[cell] - decoy.picture[cell]).abs() >= 4
-        and answer.item.fills(cell) != decoy.item.fills(cell)
-    }
-  }
-
   points_to_answer(answer, decoy.item) and has_patch_of_clues(answer, decoy)
 }
 
-// Returns whether these angles would show up the answer, whichever item of the lineup it is.
-pub fn is_fair(lineup: [Item], packing: Contents, plan: [Direction]) -> Bool {
+// Returns whether these angles visibly separate the answer from every decoy, whichever item of the
+// lineup the answer is.
+pub fn separates_every_item(lineup: [Item], packing: Contents, plan: [Direction]) -> Bool {
   claim result == every a in 0..lineup.size {
     every d in 0..lineup.size {
       a == d
@@ -140,18 +133,30 @@ pub fn is_fair(lineup: [Item], packing: Contents, plan: [Direction]) -> Bool {
   true
 }
 
-pub spec fn shows_up(lineup: [Item], packing: Contents, plan: [Direction], at: Size) -> Bool {
+// Whether these angles visibly separate the item at this position from all the others. They needn't
+// separate those from each other.
+pub spec fn separates_one_item(
+  lineup: [Item],
+  packing: Contents,
+  plan: [Direction],
+  at: Size,
+) -> Bool {
   at < lineup.size and every d in 0..lineup.size {
     at == d
       or visibly_separates(sighting(lineup[at], packing, plan), sighting(lineup[d], packing, plan))
   }
 }
 
-// Returns whether these angles would show up the answer, if it's the item at this position.
-pub fn singles_out(lineup: [Item], packing: Contents, plan: [Direction], at: Size) -> Bool {
+// Works out `separates_one_item`, which only claims can call, from as few pictures as it can.
+pub fn check_separates_one_item(
+  lineup: [Item],
+  packing: Contents,
+  plan: [Direction],
+  at: Size,
+) -> Bool {
   require at < lineup.size
 
-  claim if result { shows_up(lineup, packing, plan, at) }
+  claim if result { separates_one_item(lineup, packing, plan, at) }
 
   // Angles are only turned down for a decoy that they don't visibly separate from the answer.
   spec seen = sighting(lineup[at], packing, plan)

@@ -15,21 +15,23 @@ fn drawn(item: Item, inside: picture.Shade, outside: picture.Shade) -> Sighting 
 }
 
 test "a few angles separate a kettle from an anchor, and none don't" {
-  expect is_fair([kettle, anchor], empty, [0, 3, 6, 9])
-  expect not is_fair([kettle, anchor], empty, [])
+  expect separates_every_item([kettle, anchor], empty, [0, 3, 6, 9])
+  expect not separates_every_item([kettle, anchor], empty, [])
 }
 
 test "an angle that looks along the difference doesn't separate twins" {
-  expect not is_fair([low_grip, high_grip], empty, [0])
-  expect is_fair([low_grip, high_grip], empty, [0, 3, 6, 9])
+  expect not separates_every_item([low_grip, high_grip], empty, [0])
+  expect separates_every_item([low_grip, high_grip], empty, [0, 3, 6, 9])
 }
 
 test "one decoy that can't be told apart spoils the lineup" {
-  expect not is_fair([kettle, anchor, kettle], empty, [0, 2, 4, 6, 8, 10])
+  expect not separates_every_item([kettle, anchor, kettle], empty, [0, 2, 4, 6, 8, 10])
 }
 
 test "packing that's as dense as the item hides it from every angle" {
-  expect not is_fair([kettle, anchor], List.filled(784, 8), [0, 1, 2, 3, 4, 5, 6, 7, 8, 9, 10, 11])
+  expect not separates_every_item([kettle, anchor], List.filled(784, 8), [
+    0, 1, 2, 3, 4, 5, 6, 7, 8, 9, 10, 11,
+  ])
 }
 
 test "a faint difference isn't enough" {
@@ -88,7 +90,8 @@ test "a patch doesn't count where the silhouettes agree" {
   expect not separated_by([(2, 0), (3, 0), (2, 1), (3, 1)])
 }
 
-test "an item can be singled out although two others can't be told apart" {
+test "an item can be separated from the rest although two others can't be told apart" {
   (lineup, plan) = ([kettle, anchor, kettle], [Direction(0), 2, 4, 6, 8, 10])
-  expect [0, 1, 2].map(at => singles_out(lineup, empty, plan, at)) == [false, true, false]
+  expect [0, 1, 2].map(at => check_separates_one_item(lineup, empty, plan, at))
+    == [false, true, false]
 }

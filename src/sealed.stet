@@ -22,11 +22,11 @@ pub type Crate {
   claim @answer < @lineup.size and 2 <= @lineup.size <= 4
 
   // Every crate can be solved within its allowance, and without the jammed direction.
-  claim @plan.size <= @allowance and fairness.shows_up(@lineup, @packing, @plan, @answer)
+  claim @plan.size <= @allowance and fairness.separates_one_item(@lineup, @packing, @plan, @answer)
   claim every direction in @plan { direction != @jam }
 
   // Without a jam, the same angles would work whichever item was the answer.
-  claim if @jam is none { fairness.is_fair(@lineup, @packing, @plan) }
+  claim if @jam is none { fairness.separates_every_item(@lineup, @packing, @plan) }
 
   // Only a jam replaces a crate.
   claim if @is_replacement { @jam is not none }
