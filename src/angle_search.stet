@@ -9,14 +9,14 @@ import ./items { Item }
 import ./levels { Allowance }
 import ./sealed
 
-pub spec fn has_no_repeats(plan: [Direction]) -> Bool {
-  every i in 0..plan.size {
-    every j in 0..i { plan[i] != plan[j] }
+pub spec fn has_no_repeats(angles: [Direction]) -> Bool {
+  every i in 0..angles.size {
+    every j in 0..i { angles[i] != angles[j] }
   }
 }
 
 // After this many choices of angles, it's quicker to start again with another lineup and packing.
-const plans_to_try = 24
+const samples_to_try = 24
 
 // Tries a few choices of angles at random, and returns one that solves the crate whichever item is
 // the answer. It may return none although there is such a choice.
@@ -26,15 +26,15 @@ pub fn sample_for_lineup(
   allowance: Allowance,
   edit rng: random.Rng,
 ) -> List<Direction>? {
-  claim if result is some(plan) {
-    plan.size <= allowance
-      and has_no_repeats(plan)
-      and fairness.separates_every_item(lineup, packing, plan)
+  claim if result is some(angles) {
+    angles.size <= allowance
+      and has_no_repeats(angles)
+      and fairness.separates_every_item(lineup, packing, angles)
   }
 
-  for _ in 0..plans_to_try {
-    plan = draw_plan(allowance, edit rng)
-    if fairness.separates_every_item(lineup, packing, plan) { return plan }
+  for _ in 0..samples_to_try {
+    angles = draw_plan(allowance, edit rng)
+    if fairness.separates_every_item(lineup, packing, angles) { return angles }
   }
 
   none
@@ -45,38 +45,38 @@ fn draw_plan(count: Allowance, edit rng: random.Rng) -> List<Direction> {
   claim result.size == count and has_no_repeats(result)
 
   start = rng.below(beam.direction_count)
-  var plan = List<Direction>()
+  var angles = List<Direction>()
   for sector in 0..count {
     first = sector * beam.direction_count / count
     end = (sector + 1) * beam.direction_count / count
-    plan.push((start + rng.between(first, end - 1)) % beam.direction_count)
+    angles.push((start + rng.between(first, end - 1)) % beam.direction_count)
   }
 
-  plan.sorted()
+  angles.sorted()
 }
 
 // Every set of directions, with a bit for each. The larger ones come first, and then the more
 // evenly spread, since those show the most.
 const search_order: List<Int> = List
   .filled_by(1 << beam.direction_count, bits => bits)
-  .sorted_by(bits => (-plan_of(bits).size, unevenness(plan_of(bits))))
+  .sorted_by(bits => (-angles_of(bits).size, unevenness(angles_of(bits))))
 
-fn plan_of(bits: Int) -> List<Direction> {
+fn angles_of(bits: Int) -> List<Direction> {
   claim has_no_repeats(result)
 
-  var plan = List<Direction>()
+  var angles = List<Direction>()
   for direction in 0..beam.direction_count {
-    if (bits >> direction) & 1 == 1 { plan.push(direction) }
+    if (bits >> direction) & 1 == 1 { angles.push(direction) }
   }
 
-  plan
+  angles
 }
 
 // Adds up the squares of the gaps between neighboring directions, going round.
-fn unevenness(plan: [Direction]) -> Int {
+fn unevenness(angles: [Direction]) -> Int {
   var total = 0
-  for at, direction in plan {
-    total += (plan[(at + 1) % plan.size] - direction).floor_mod(beam.direction_count).pow(2)
+  for at, direction in angles {
+    total += (angles[(at + 1) % angles.size] - direction).floor_mod(beam.direction_count).pow(2)
   }
 
   total
@@ -90,26 +90,26 @@ pub fn try_all_for_each_item(
   allowance: Allowance,
   jam: Direction,
 ) -> List<List<Direction>>? {
-  claim if result is some(plans) {
-    plans.size == lineup.size and every at, plan in plans {
-      plan.size <= allowance
-        and has_no_repeats(plan)
-        and not plan.has(jam)
-        and fairness.separates_one_item(lineup, packing, plan, at)
+  claim if result is some(angles_by_item) {
+    angles_by_item.size == lineup.size and every at, angles in angles_by_item {
+      angles.size <= allowance
+        and has_no_repeats(angles)
+        and not angles.has(jam)
+        and fairness.separates_one_item(lineup, packing, angles, at)
     }
   }
 
-  var plans = List<List<Direction>>()
+  var angles_by_item = List<List<Direction>>()
   for at in 0..lineup.size {
     bits = try search_order.first_where(bits => {
-      plan = plan_of(bits)
-      plan.size <= allowance
-        and not plan.has(jam)
-        and fairness.check_separates_one_item(lineup, packing, plan, at)
+      angles = angles_of(bits)
+      angles.size <= allowance
+        and not angles.has(jam)
+        and fairness.check_separates_one_item(lineup, packing, angles, at)
     })
 
-    plans.push(plan_of(bits))
+    angles_by_item.push(angles_of(bits))
   }
 
-  plans
+  angles_by_item
 }

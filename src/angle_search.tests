@@ -10,14 +10,17 @@ fn choices(most: Int, jam: Direction) -> List<List<Direction>> {
   var found: List<List<Direction>> = [[]]
   for direction in 0..12 {
     if direction == jam { continue }
-    found += found.filter(plan => plan.size < most).map(plan => plan + [Direction(direction)])
+    found += found
+      .filter(angles => angles.size < most)
+      .map(angles => angles + [Direction(direction)])
   }
 
   found
 }
 
-fn solves(lineup: [Item], plan: [Direction], at: Size) -> Bool {
-  [one, other] = lineup.map(item => fairness.sighting(item, empty, plan)) else panic("it's a pair")
+fn solves(lineup: [Item], angles: [Direction], at: Size) -> Bool {
+  [one, other] =
+    lineup.map(item => fairness.sighting(item, empty, angles)) else panic("it's a pair")
   if at == 0 {
     fairness.visibly_separates(one, other)
   } else {
@@ -26,17 +29,17 @@ fn solves(lineup: [Item], plan: [Direction], at: Size) -> Bool {
 }
 
 test "the search leaves out no set of directions, and starts each size with an even spread" {
-  plans = search_order.map(bits => plan_of(bits))
-  expect Set.of(plans).size == 4096 and plans.all(plan => plan.is_sorted())
-  expect plans.first_where(plan => plan.size == 3) == [0, 4, 8]
+  sets = search_order.map(bits => angles_of(bits))
+  expect Set.of(sets).size == 4096 and sets.all(angles => angles.is_sorted())
+  expect sets.first_where(angles => angles.size == 3) == [0, 4, 8]
 }
 
 test "the angles that are found avoid the jam, and solve the crate" {
   jam = each(0..12)
-  plans = try_all_for_each_item(grips, empty, 5, jam) else panic("five scans are enough")
-  expect plans.size == 2
-  for at, plan in plans {
-    expect plan.size <= 5 and not plan.has(jam) and solves(grips, plan, at)
+  angles_by_item = try_all_for_each_item(grips, empty, 5, jam) else panic("five scans are enough")
+  expect angles_by_item.size == 2
+  for at, angles in angles_by_item {
+    expect angles.size <= 5 and not angles.has(jam) and solves(grips, angles, at)
   }
 }
 
@@ -46,7 +49,7 @@ test "the search gives up just when some item can't be found by any choice of an
   for kettle in items.Model.all {
     for anchor in items.Model.all {
       lineup = [Item { kind: :kettle, model: kettle }, Item { kind: :anchor, model: anchor }]
-      is_solvable = [0, 1].all(at => choices(3, 6).any(plan => solves(lineup, plan, at)))
+      is_solvable = [0, 1].all(at => choices(3, 6).any(angles => solves(lineup, angles, at)))
       expect (try_all_for_each_item(lineup, empty, 3, 6) is not none) == is_solvable
       outcomes.add(is_solvable)
     }
@@ -55,7 +58,7 @@ test "the search gives up just when some item can't be found by any choice of an
   expect outcomes.size == 2
 }
 
-test "no plan is found for a crate that can't be solved" {
+test "sampling finds no angles for a crate that can't be solved" {
   var rng = random.new(1)
   lineup = levels.Level.first_day.draw_lineup(edit rng)
   expect sample_for_lineup(lineup, List.filled(784, 8), 2, edit rng) is none

@@ -17,9 +17,9 @@ const empty_shade = 4
 // What the player would see if this item were in the crate.
 pub data Sighting { item: Item, picture: Picture }
 
-pub fn sighting(item: Item, packing: Contents, plan: [Direction]) -> Sighting {
+pub fn sighting(item: Item, packing: Contents, angles: [Direction]) -> Sighting {
   contents = item.packed_in(packing)
-  scans = plan.map(direction => scan.measure(contents, direction))
+  scans = angles.map(direction => scan.measure(contents, direction))
   Sighting { item, picture: picture.sharpened(scans) }
 }
 
@@ -115,15 +115,18 @@ pub fn visibly_separates(answer: Sighting, decoy: Sighting) -> Bool {
 
 // Returns whether these angles visibly separate the answer from every decoy, whichever item of the
 // lineup the answer is.
-pub fn separates_every_item(lineup: [Item], packing: Contents, plan: [Direction]) -> Bool {
+pub fn separates_every_item(lineup: [Item], packing: Contents, angles: [Direction]) -> Bool {
   claim result == every a in 0..lineup.size {
     every d in 0..lineup.size {
       a == d
-        or visibly_separates(sighting(lineup[a], packing, plan), sighting(lineup[d], packing, plan))
+        or visibly_separates(
+          sighting(lineup[a], packing, angles),
+          sighting(lineup[d], packing, angles),
+        )
     }
   }
 
-  sightings = lineup.map(item => sighting(item, packing, plan))
+  sightings = lineup.map(item => sighting(item, packing, angles))
   for a, answer in sightings {
     for d, decoy in sightings {
       if a != d and not visibly_separates(answer, decoy) { return false }
@@ -138,12 +141,15 @@ pub fn separates_every_item(lineup: [Item], packing: Contents, plan: [Direction]
 pub spec fn separates_one_item(
   lineup: [Item],
   packing: Contents,
-  plan: [Direction],
+  angles: [Direction],
   at: Size,
 ) -> Bool {
   at < lineup.size and every d in 0..lineup.size {
     at == d
-      or visibly_separates(sighting(lineup[at], packing, plan), sighting(lineup[d], packing, plan))
+      or visibly_separates(
+        sighting(lineup[at], packing, angles),
+        sighting(lineup[d], packing, angles),
+      )
   }
 }
 
@@ -151,30 +157,30 @@ pub spec fn separates_one_item(
 pub fn check_separates_one_item(
   lineup: [Item],
   packing: Contents,
-  plan: [Direction],
+  angles: [Direction],
   at: Size,
 ) -> Bool {
   require at < lineup.size
 
-  claim if result { separates_one_item(lineup, packing, plan, at) }
+  claim if result { separates_one_item(lineup, packing, angles, at) }
 
   // Angles are only turned down for a decoy that they don't visibly separate from the answer.
-  spec seen = sighting(lineup[at], packing, plan)
+  spec seen = sighting(lineup[at], packing, angles)
   claim if not result {
     any d in 0..lineup.size {
       at != d
         and (not mostly_looks_right(seen, lineup[d])
-          or not visibly_separates(seen, sighting(lineup[d], packing, plan)))
+          or not visibly_separates(seen, sighting(lineup[d], packing, angles)))
     }
   }
 
-  answer = sighting(lineup[at], packing, plan)
+  answer = sighting(lineup[at], packing, angles)
   for d, decoy in lineup {
     if at == d { continue }
 
     // Most angles fail the first test, which saves working out the decoy's picture.
     if not points_to_answer(answer, decoy) { return false }
-    if not visibly_separates(answer, sighting(decoy, packing, plan)) { return false }
+    if not visibly_separates(answer, sighting(decoy, packing, angles)) { return false }
   }
 
   true

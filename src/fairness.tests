@@ -91,7 +91,7 @@ test "a patch doesn't count where the silhouettes agree" {
 }
 
 test "an item can be separated from the rest although two others can't be told apart" {
-  (lineup, plan) = ([kettle, anchor, kettle], [Direction(0), 2, 4, 6, 8, 10])
-  expect [0, 1, 2].map(at => check_separates_one_item(lineup, empty, plan, at))
+  (lineup, angles) = ([kettle, anchor, kettle], [Direction(0), 2, 4, 6, 8, 10])
+  expect [0, 1, 2].map(at => check_separates_one_item(lineup, empty, angles, at))
     == [false, true, false]
 }

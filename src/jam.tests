@@ -45,7 +45,7 @@ test "the beam starts at 0° even if that's jammed" {
 test "a miss lists angles that avoid the jam" {
   var plain = start(7), jammed = start(7, jam_degrees: 15)
   expect plain.press("2\r").contains("Solvable at 15° 90° 150°")
-  angles = jammed.peek().plan.map(direction => "{direction * 15}°")
+  angles = jammed.peek().checked_angles.map(direction => "{direction * 15}°")
   expect jammed.press("2\r").contains("Solvable at {angles.join(" ")}") and not angles.has("15°")
 }
 
@@ -115,7 +115,7 @@ test "a crate that's kept with other angles isn't called replaced" {
   var game = start(15, jam_degrees: 90), plain = start(15), missed = game.fork()
   expect game.text().contains("[1] kettle Mk 3") and game.text().contains("[2] anchor Mk 2")
   expect missed.press("1\r").lines().any(line => line.trim().ends_with("Solvable at 0° 45°"))
-  expect plain.press("1\r").contains("A miss") and plain.peek().plan.has(6)
+  expect plain.press("1\r").contains("A miss") and plain.peek().checked_angles.has(6)
   expect announced_crates(edit game, [1; 8]).is_empty()
 }
 

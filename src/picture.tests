@@ -46,8 +46,8 @@ test "two scans leave ghosts that look just like the real blocks, and a third cl
 
 test "the picture sharpens as angles accumulate" {
   contents = Item { kind: each(Kind.all), model: :two }.packed_in(empty)
-  plans: List<List<Direction>> = [[0], [0, 6], [0, 3, 6, 9], [0, 1, 3, 4, 6, 7, 9, 10]]
-  errors = plans.map(plan => error(sharpened(scans_of(contents, plan)), contents))
+  stages: List<List<Direction>> = [[0], [0, 6], [0, 3, 6, 9], [0, 1, 3, 4, 6, 7, 9, 10]]
+  errors = stages.map(angles => error(sharpened(scans_of(contents, angles)), contents))
   for at in 1..errors.size { expect errors[at] < errors[at - 1] }
   expect errors[3] < errors[0] / 4
 }
@@ -61,9 +61,9 @@ test "the order of the scans doesn't matter" {
 // The check judges one order of its angles, and a player may take them in another.
 test "any angles give the same picture in any order" (item: Item, seed: u8) {
   var rng = random.new(seed)
-  plan: List<Direction> = rng.sample(List.filled_by(12, at => Direction(at)), rng.between(2, 6))
+  angles: List<Direction> = rng.sample(List.filled_by(12, at => Direction(at)), rng.between(2, 6))
   contents = item.packed_in(List.filled_by(784, _ => rng.between(0, 2)))
-  (shuffled, sorted) = (scans_of(contents, plan), scans_of(contents, plan.sorted()))
+  (shuffled, sorted) = (scans_of(contents, angles), scans_of(contents, angles.sorted()))
   expect sharpened(shuffled) == sharpened(sorted) and smeared(shuffled) == smeared(sorted)
 }
 

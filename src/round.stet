@@ -137,14 +137,14 @@ pub fn Round.points(self) -> Int {
 pub fn checked_angles_can_be_played(crate: Crate) -> Bool {
   claim result
 
-  plan = crate.open().plan
+  angles = crate.open().checked_angles
   var round = Round.new(crate)
-  for at, direction in plan {
+  for at, direction in angles {
     invariant round.crate == crate and round.guess is none
-    invariant round.scans == plan[..at].map(done => crate.scan(done))
+    invariant round.scans == angles[..at].map(done => crate.scan(done))
 
     if round.take_scan(direction) is not :taken { return false }
   }
 
-  round.sharpened == picture.sharpened(plan.map(direction => crate.scan(direction)))
+  round.sharpened == picture.sharpened(angles.map(direction => crate.scan(direction)))
 }

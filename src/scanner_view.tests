@@ -65,7 +65,7 @@ test "the lamp follows the arrows, and the wall is marked where a scan went thro
 fn expect_solvable_without_colors(dealt: Game, size: (Int, Int)) {
   (truth, lineup) = (dealt.peek(), dealt.app.shift.round.lineup())
   var game = dealt.fork(size)
-  for direction in truth.plan {
+  for direction in truth.checked_angles {
     _ = game.press("{right.repeat(direction - game.app.position)} ")
   }
 

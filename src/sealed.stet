@@ -17,25 +17,29 @@ pub type Crate {
   pub readonly is_replacement: Bool = false,
   packing: Contents,
   answer: Size,  // A position in the lineup.
-  plan: List<Direction>,
+  // Angles that solve this crate, as was checked before it was dealt. A miss lists them.
+  checked_angles: List<Direction>,
 }
   claim @answer < @lineup.size and 2 <= @lineup.size <= 4
 
   // Every crate can be solved within its allowance, and without the jammed direction.
-  claim @plan.size <= @allowance and fairness.separates_one_item(@lineup, @packing, @plan, @answer)
-  claim every direction in @plan { direction != @jam }
+  claim @checked_angles.size <= @allowance
+    and fairness.separates_one_item(@lineup, @packing, @checked_angles, @answer)
+  claim every direction in @checked_angles { direction != @jam }
 
   // Without a jam, the same angles would work whichever item was the answer.
-  claim if @jam is none { fairness.separates_every_item(@lineup, @packing, @plan) }
+  claim if @jam is none {
+    fairness.separates_every_item(@lineup, @packing, @checked_angles)
+  }
 
   // Only a jam replaces a crate.
   claim if @is_replacement { @jam is not none }
 
-  // A repeated scan is refused, so a plan that relied on one couldn't be followed.
-  claim has_no_repeats(@plan)
+  // A repeated scan is refused, so angles that relied on one couldn't be followed.
+  claim has_no_repeats(@checked_angles)
 
-// What's found when a crate is opened. `plan` has the angles that were checked before the deal.
-pub data Truth { answer: Size, contents: Contents, plan: List<Direction> }
+// What's found when a crate is opened.
+pub data Truth { answer: Size, contents: Contents, checked_angles: List<Direction> }
 
 // Keeps drawing crates until one passes the check. The answer is picked only after that, so a
 // player learns nothing about it from the fact that this crate was dealt.
@@ -51,9 +55,10 @@ pub fn deal(level: Level, edit rng: Rng) -> Crate {
   loop {
     lineup = level.draw_lineup(edit rng)
     packing = level.draw_packing(lineup, edit rng)
-    if angle_search.sample_for_lineup(lineup, packing, level.allowance, edit rng) is some(plan) {
+    if angle_search.sample_for_lineup(lineup, packing, level.allowance, edit rng)
+        is some(checked_angles) {
       answer = rng.below(lineup.size)
-      return Crate { lineup, allowance: level.allowance, packing, answer, plan }
+      return Crate { lineup, allowance: level.allowance, packing, answer, checked_angles }
     }
   }
 }
@@ -64,7 +69,12 @@ pub fn deal_with_jam(level: Level, jam: Direction?, seed: u32, edit rng: Rng) ->
   claim result.allowance == level.allowance and result.lineup.size == level.kinds * level.models
   claim result.jam == jam
   claim last deal(level: level) returned dealt
-    and result == Crate { ..dealt, jam, plan: result.plan, is_replacement: result.is_replacement }
+    and result == Crate {
+      ..dealt,
+      jam,
+      checked_angles: result.checked_angles,
+      is_replacement: result.is_replacement,
+    }
 
   // It's called a replacement exactly when it isn't the first crate that was dealt.
   claim result.is_replacement == (deal.calls.size > 1)
@@ -83,9 +93,13 @@ pub fn deal_with_jam(level: Level, jam: Direction?, seed: u32, edit rng: Rng) ->
 
   // A spare is taken or passed over by its checked angles alone, and never by its answer. So the
   // player can be told that it's a replacement.
-  claim if result.is_replacement { last deal returned taken and result.plan == taken.plan }
+  claim if result.is_replacement {
+    last deal returned taken and result.checked_angles == taken.checked_angles
+  }
+
   claim before deal(_, _) {
-    deal.calls.size < 2 or (last deal returned passed and passed.plan.any(angle => angle == jam))
+    deal.calls.size < 2
+      or (last deal returned passed and passed.checked_angles.any(angle => angle == jam))
   }
 
   crate = deal(level, edit rng)
@@ -96,7 +110,9 @@ pub fn deal_with_jam(level: Level, jam: Direction?, seed: u32, edit rng: Rng) ->
   var spares = random.stream(seed, 1 + Int(level))  // Stream 0 is the one that `rng` follows.
   loop {
     spare = deal(level, edit spares)
-    if not spare.plan.has(direction) { return Crate { ..spare, jam, is_replacement: true } }
+    if not spare.checked_angles.has(direction) {
+      return Crate { ..spare, jam, is_replacement: true }
+    }
   }
 }
 
@@ -106,11 +122,13 @@ pub fn deal_with_jam(level: Level, jam: Direction?, seed: u32, edit rng: Rng) ->
 fn Crate.with_angles_avoiding(self, jam: Direction) -> Crate? {
   require @jam is none
 
-  claim if result is some(kept) { kept == Crate { ..self, jam, plan: kept.plan } }
+  claim if result is some(kept) {
+    kept == Crate { ..self, jam, checked_angles: kept.checked_angles }
+  }
 
-  if not @plan.has(jam) { return Crate { ..self, jam } }
-  plans = try angle_search.try_all_for_each_item(@lineup, @packing, @allowance, jam)
-  Crate { ..self, jam, plan: plans[@answer] }
+  if not @checked_angles.has(jam) { return Crate { ..self, jam } }
+  angles_by_item = try angle_search.try_all_for_each_item(@lineup, @packing, @allowance, jam)
+  Crate { ..self, jam, checked_angles: angles_by_item[@answer] }
 }
 
 // Whether a crate is replaced says nothing of its answer.
@@ -128,10 +146,10 @@ pub fn Crate.scan(self, direction: Direction) -> Scan {
 }
 
 pub fn Crate.open(self) -> Truth {
-  claim result.answer == @answer and result.plan == @plan
+  claim result.answer == @answer and result.checked_angles == @checked_angles
   claim result.contents == @lineup[result.answer].packed_in(@packing)
 
-  Truth { answer: @answer, contents: @contents(), plan: @plan }
+  Truth { answer: @answer, contents: @contents(), checked_angles: @checked_angles }
 }
 
 fn Crate.contents(self) -> Contents { @lineup[@answer].packed_in(@packing) }
@@ -143,8 +161,8 @@ pub proof fn checked_angles_show_the_answer(crate: Crate, decoy: Size) {
   claim fairness.visibly_separates(
     fairness.Sighting {
       item: crate.lineup[crate.answer],
-      picture: picture.sharpened(crate.plan.map(direction => crate.scan(direction))),
+      picture: picture.sharpened(crate.checked_angles.map(direction => crate.scan(direction))),
     },
-    fairness.sighting(crate.lineup[decoy], crate.packing, crate.plan),
+    fairness.sighting(crate.lineup[decoy], crate.packing, crate.checked_angles),
   )
 }

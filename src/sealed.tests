@@ -10,10 +10,10 @@ fn best_match(lineup: [Item], seen: picture.Picture) -> Size? {
 
 fn expect_solvable(crate: Crate, jam: Direction?) {
   truth = crate.open()
-  expect crate.jam == jam and truth.plan.all(direction => direction != jam)
-  expect Set.of(truth.plan).size == truth.plan.size <= crate.allowance
+  expect crate.jam == jam and truth.checked_angles.all(direction => direction != jam)
+  expect Set.of(truth.checked_angles).size == truth.checked_angles.size <= crate.allowance
 
-  seen = picture.sharpened(truth.plan.map(direction => crate.scan(direction)))
+  seen = picture.sharpened(truth.checked_angles.map(direction => crate.scan(direction)))
   expect best_match(crate.lineup, seen) == truth.answer
 }
 
@@ -21,7 +21,7 @@ test "at every level, the checked angles lead a player to the answer" {
   var rng = random.new(each(1..=4))
   level = each(Level.all)
   crate = deal(level, edit rng)
-  expect crate.open().plan.size == level.allowance
+  expect crate.open().checked_angles.size == level.allowance
   expect_solvable(crate, jam: none)
 }
 
@@ -49,9 +49,9 @@ test "at every level, with a checked angle jammed, the new angles lead a player 
   set_time_limit(120s)
   (level, seed) = (each(Level.all), u32(each(1..=2)))
   var after_plain = random.new(seed)
-  plan = deal(level, edit after_plain).open().plan
+  checked_angles = deal(level, edit after_plain).open().checked_angles
   next_draw = after_plain.next()
-  for jam in plan {
+  for jam in checked_angles {
     var after_jammed = random.new(seed)
     crate = deal_with_jam(level, jam, seed, edit after_jammed)
     expect_solvable(crate, jam)
@@ -64,7 +64,7 @@ test "a crate is kept if it can be solved without the jammed direction" {
   // the player stops at two scans.
   (seed, jam) = each((u32(7), Direction(1)), (7, 2), (15, 6))
   (plain, jammed) = (first_crate(seed, none), first_crate(seed, jam))
-  expect jammed == Crate { ..plain, jam, plan: jammed.plan }
+  expect jammed == Crate { ..plain, jam, checked_angles: jammed.checked_angles }
   expect_solvable(jammed, jam)
 }
 
@@ -100,6 +100,6 @@ pub fn disguised(dealt: Round, answer: Size) -> Crate {
     is_replacement: dealt.is_replacement(),
     packing,
     answer,
-    plan: [answer],  // These are secret too, so each answer gets its own.
+    checked_angles: [answer],  // These are secret too, so each answer gets its own.
   }
 }

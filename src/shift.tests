@@ -36,7 +36,7 @@ fn replaced_crates(seed: u32, jam: Direction) -> List<Int> {
     jammed.name(0)
     (some(usual), some(truth)) =
       (plain.round.truth(), jammed.round.truth()) else panic("both are open")
-    expect not truth.plan.has(jam)
+    expect not truth.checked_angles.has(jam)
     if (plain.round.lineup(), usual.answer, usual.contents)
         != (jammed.round.lineup(), truth.answer, truth.contents) {
       replaced.push(number)

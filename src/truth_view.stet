@@ -46,7 +46,7 @@ pub fn draw(edit frame: Frame, layout: Layout, truth: Truth, answer: Item, named
   paint.centered(edit frame, area, top, "Inside: the {answer.name()}")
   if named == answer { return }
 
-  angles = truth.plan.map(direction => "{beam.degrees(direction)}°").join(" ")
+  angles = truth.checked_angles.map(direction => "{beam.degrees(direction)}°").join(" ")
   draw_legend(edit frame, layout, top + 1, overlooked_ink, "there, but not in your pick")
   draw_legend(edit frame, layout, top + 2, imagined_ink, "in your pick, but not there")
   paint.centered(edit frame, area, top + 3, "Solvable at {angles}", paint.muted)

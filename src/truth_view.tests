@@ -42,7 +42,7 @@ test "every crate opens beside the player's picture, with its packing, at every 
       expect picture_at.side == truth_at.side and picture_at.top == truth_at.top
 
       is_miss = pick != truth.answer
-      angles = truth.plan.map(direction => "{direction * 15}°").join(" ")
+      angles = truth.checked_angles.map(direction => "{direction * 15}°").join(" ")
       expect text.contains("Inside: the {lineup[truth.answer].name()}")
       expect text.contains("A miss: you named the {named.name()}.") == is_miss
       expect text.contains("Solvable at {angles}") == is_miss
@@ -88,7 +88,7 @@ test "without colors, a miss marks an anchor's flukes and feet, and not the scra
 
 // Opens a crate without colors, and expects each character to say what's in its two pixels.
 fn expect_readable(answer: Item, named: Item, packing: Contents, size: (Int, Int)) {
-  truth = Truth { answer: 0, contents: answer.packed_in(packing), plan: [] }
+  truth = Truth { answer: 0, contents: answer.packed_in(packing), checked_angles: [] }
   colored = layout.of(size.0, size.1) else panic("it's large enough")
   var frame = Frame.new(size)
   paint.clear(edit frame)
@@ -183,7 +183,7 @@ test "a miss shows where the named item differs, and which angles would have wor
   screen = game.press(" {2 - truth.answer}\r")
   expect screen.contains("A miss") and screen.contains("Score 0")
   expect screen.contains(
-    "Solvable at {truth.plan[0] * 15}° {truth.plan[1] * 15}° {truth.plan[2] * 15}°"
+    "Solvable at {truth.checked_angles[0] * 15}° {truth.checked_angles[1] * 15}° {truth.checked_angles[2] * 15}°"
   )
 
   named = copy game.app.shift.round.lineup()[1 - truth.answer]
