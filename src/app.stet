@@ -10,7 +10,7 @@ import ./shift { Shift }
 pub type Page = crate | help | report
 
 // What came of asking for a scan, or why the light table stayed shut.
-pub type Notice = scan(ScanOutcome) | no_pick | no_rival
+pub type KeyOutcome = scan(ScanOutcome) | no_pick | no_rival
 
 // A new scan is wiped across the picture a few rays at a time. `before` is what it's replacing.
 data Sweep { before: Picture, direction: beam.Direction, rays_done: Int = 0 }
@@ -24,28 +24,28 @@ pub type App {
   pub readonly is_aiming: Bool = true,
   pub readonly is_filter_on: Bool = true,
   // The position in the lineup that Enter would name.
-  pub readonly choice: Size? = none,
+  pub readonly pick: Size? = none,
   // The position that the pick is compared with. The light table is open while there's one.
   pub readonly rival: Size? = none,
   // The positions that the player has struck out.
   pub readonly struck: Set<Size> = Set(),
   // What came of the last key, if there's something to tell.
-  pub readonly notice: Notice? = none,
+  pub readonly key_outcome: KeyOutcome? = none,
   sweep: Sweep? = none,
 }
   // Enter never names something that isn't in the lineup.
-  claim if @choice is some(choice) { choice < @shift.round.lineup().size }
+  claim if @pick is some(pick) { pick < @shift.round.lineup().size }
 
   // The light table is only open on a sealed crate, and compares the pick with another candidate.
   claim if @rival is some(rival) {
     @shift.round.guess is none
       and rival < @shift.round.lineup().size
-      and @choice is some(choice)
-      and choice != rival
+      and @pick is some(pick)
+      and pick != rival
   }
 
   // Neither the pick nor its rival is ever struck out.
-  claim if @choice is some(choice) { not @struck.has(choice) }
+  claim if @pick is some(pick) { not @struck.has(pick) }
   claim if @rival is some(rival) { not @struck.has(rival) }
 
 pub fn App.new(seed: u32, jam: beam.Direction? = none) -> App {
@@ -61,13 +61,20 @@ pub spec fn App.differs_only_in_secrets(self, other: App) -> Bool {
   @shift.differs_only_in_secrets(other.shift) and identical(self, App { ..other, shift: @shift })
 }
 
+pub fn App.is_crate_open(self) -> Bool { @shift.round.guess is not none }
+
+pub fn App.is_table_open(self) -> Bool { @pair_on_table() is not none }
+
+// Returns the pick and the rival, or none while the light table is shut.
+pub fn App.pair_on_table(self) -> (Size, Size)? { (try @pick, try @rival) }
+
 pub fn App.swing(edit self, steps: i8) {
   // Only scanning, opening the crate and moving on change the game. Every other action claims this.
   claim identical(@shift, old @shift)
 
   @position = beam.swing(@position, steps)
   @is_aiming = true
-  @notice = none
+  @key_outcome = none
 }
 
 pub fn App.stop_aiming(edit self) {
@@ -95,13 +102,13 @@ pub fn App.take_scan(edit self) {
 
   // Trying the jammed direction costs nothing, from either side, and the player is told why.
   claim if was.jam() is some(jam) and beam.degrees(old @position) % 180 == 15 * jam {
-    identical(@shift, old @shift) and if was.guess is none { @notice == :scan(:jammed) }
+    identical(@shift, old @shift) and if was.guess is none { @key_outcome == :scan(:jammed) }
   }
 
   (before, direction) = (@picture(), beam.direction(@position))
-  @notice = :scan(@shift.take_scan(direction))
+  @key_outcome = :scan(@shift.take_scan(direction))
   @is_aiming = false
-  if @notice == :scan(:taken) { @sweep = Sweep { before, direction } }
+  if @key_outcome == :scan(:taken) { @sweep = Sweep { before, direction } }
 }
 
 pub fn App.is_sweeping(self) -> Bool { @sweep is not none }
@@ -125,74 +132,74 @@ pub fn App.rays_shown(self, direction: beam.Direction) -> Int {
 
 // A number that isn't in the lineup is ignored. Picking the rival swaps the two, and picking a
 // candidate that's struck out restores it.
-pub fn App.choose(edit self, choice: Size) {
-  claim @choice == if choice < @shift.round.lineup().size { choice } else { old @choice }
-  claim @rival == if old @rival == choice { old @choice } else { old @rival }
+pub fn App.set_pick(edit self, pick: Size) {
+  claim @pick == if pick < @shift.round.lineup().size { pick } else { old @pick }
+  claim @rival == if old @rival == pick { old @pick } else { old @rival }
   claim every at in 0..@shift.round.lineup().size {
-    @struck.has(at) == ((old @struck).has(at) and at != choice)
+    @struck.has(at) == ((old @struck).has(at) and at != pick)
   }
 
   claim identical(@shift, old @shift)
 
-  if choice >= @shift.round.lineup().size { return }
+  if pick >= @shift.round.lineup().size { return }
 
-  if @rival == choice { @rival = @choice }
-  @choice = choice
-  _ = @struck.swap_remove(choice)
-  @notice = none
+  if @rival == pick { @rival = @pick }
+  @pick = pick
+  _ = @struck.swap_remove(pick)
+  @key_outcome = none
 }
 
-// Whether nothing has changed but the rival, the strikes and the message. So the power, the
+// Whether nothing has changed but the rival, the strikes and the key's outcome. So the power, the
 // picture, the score, the beam and the pick are as they were.
 spec fn App.has_only_compared_since(self, before: App) -> Bool {
-  identical(self, App { ..before, rival: @rival, struck: @struck, notice: @notice })
+  identical(self, App { ..before, rival: @rival, struck: @struck, key_outcome: @key_outcome })
 }
 
 pub fn App.open_table(edit self) {
-  require not @is_open()
+  require not @is_crate_open()
 
   claim @has_only_compared_since(old self) and @struck == old @struck
-  claim if @choice is some(pick) {
+  claim if @pick is some(pick) {
     @rival == rivals.next(@shift.round.lineup().size, pick, pick, @struck)
   } else {
     @rival is none
   }
 
-  pick = @choice else {
-    @notice = :no_pick
+  pick = @pick else {
+    @key_outcome = :no_pick
     return
   }
 
   @rival = rivals.next(@shift.round.lineup().size, pick, pick, @struck)
-  @notice = if @rival is none { :no_rival } else { none }
+  @key_outcome = if @rival is none { :no_rival } else { none }
 }
 
 pub fn App.close_table(edit self) {
   claim @has_only_compared_since(old self) and @struck == old @struck and @rival is none
 
   @rival = none
-  @notice = none
+  @key_outcome = none
 }
 
 // Does nothing while the table is shut.
 pub fn App.next_rival(edit self) {
   claim @has_only_compared_since(old self) and @struck == old @struck
-  claim if (@choice, old @rival) is (some(pick), some(rival)) {
+  claim if (@pick, old @rival) is (some(pick), some(rival)) {
     @rival == rivals.next(@shift.round.lineup().size, rival, pick, @struck)
   } else {
     identical(self, old self)
   }
 
-  (some(pick), some(rival)) = (@choice, @rival) else return
+  (some(pick), some(rival)) = (@pick, @rival) else return
   @rival = rivals.next(@shift.round.lineup().size, rival, pick, @struck)
-  @notice = none
+  @key_outcome = none
 }
 
 // Strikes out the rival and moves on, which shuts the table if no rival is left. Does nothing while
 // the table is shut.
 pub fn App.strike_rival(edit self) {
   claim @has_only_compared_since(old self)
-  claim if (@choice, old @rival) is (some(pick), some(rival)) {
+  claim if (@pick, old @rival) is (some(pick), some(rival)) {
     @rival == rivals.next(@shift.round.lineup().size, rival, pick, @struck)
       and every at in 0..@shift.round.lineup().size {
         @struck.has(at) == ((old @struck).has(at) or at == rival)
@@ -201,30 +208,30 @@ pub fn App.strike_rival(edit self) {
     identical(self, old self)
   }
 
-  (some(pick), some(rival)) = (@choice, @rival) else return
+  (some(pick), some(rival)) = (@pick, @rival) else return
   @struck.add(rival)
   @rival = rivals.next(@shift.round.lineup().size, rival, pick, @struck)
-  @notice = none
+  @key_outcome = none
 }
 
 pub fn App.open_crate(edit self) {
   // What's named is what was picked. With no pick, the crate stays sealed.
-  claim @shift.round.guess == ((old @shift).round.guess else old @choice)
+  claim @shift.round.guess == ((old @shift).round.guess else old @pick)
   claim @shift.round.scans == (old @shift).round.scans
 
   // It's the same crate, and the score rises by what the crate is now worth.
   claim @shift.round.dealt() == (old @shift).round.dealt()
   claim @shift.score() - (old @shift).score() == @shift.round.points() - (old @shift).round.points()
 
-  choice = @choice else return
+  pick = @pick else return
   @rival = none
-  @shift.name(choice)
+  @shift.name(pick)
   @sweep = none
 }
 
 // Moves on from an open crate to the next one, or after the last to the report.
 pub fn App.move_on(edit self) {
-  require @is_open()
+  require @is_crate_open()
 
   claim @shift.log == (old @shift).log and @shift.round.jam() == (old @shift).round.jam()
   claim if (old @shift).level is :last_call {
@@ -232,7 +239,7 @@ pub fn App.move_on(edit self) {
   } else {
     Int(@shift.level) == Int((old @shift).level) + 1
       and @page is :crate
-      and @choice is none
+      and @pick is none
       and @rival is none
       and @struck.is_empty()
       and @shift.round.guess is none
@@ -257,8 +264,6 @@ pub fn App.close_help(edit self) {
 
   @page = :crate
 }
-
-pub fn App.is_open(self) -> Bool { @shift.round.guess is not none }
 
 pub fn App.toggle_filter(edit self) {
   claim identical(@shift, old @shift)

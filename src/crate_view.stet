@@ -1,6 +1,6 @@
 // Draws the main screen, on which a crate is scanned and then opened.
 import extra/tui { Frame }
-import ./app { App, Notice }
+import ./app { App, KeyOutcome }
 import ./beam
 import ./items { Item }
 import ./layout { Layout }
@@ -18,7 +18,7 @@ pub fn draw(edit frame: Frame, layout: Layout, app: App) {
   scanner = Scanner {
     picture: app.picture(),
     scanned: round.scans.map(taken => taken.direction),
-    beam: if app.is_open() { none } else { app.position },
+    beam: if app.is_crate_open() { none } else { app.position },
     is_aiming: app.is_aiming,
   }
 
@@ -30,7 +30,7 @@ pub fn draw(edit frame: Frame, layout: Layout, app: App) {
     truth_view.draw(edit frame, layout, truth, answer, named)
     keys = if app.shift.level.next() is none { "n end the shift" } else { "n next crate" }
     draw_footer(edit frame, layout, verdict(round, named), keys)
-  } else if (app.choice, app.rival) is (some(pick), some(rival)) {
+  } else if app.pair_on_table() is some((pick, rival)) {
     table_view.draw(edit frame, layout, LightTable {
       lineup: copy round.lineup(),
       pick,
@@ -43,7 +43,7 @@ pub fn draw(edit frame: Frame, layout: Layout, app: App) {
 
     draw_footer(edit frame, layout, advice(app), sealed_keys(round, "c lineup"))
   } else {
-    lineup_view.draw(edit frame, layout, round.lineup(), app.choice, app.struck)
+    lineup_view.draw(edit frame, layout, round.lineup(), app.pick, app.struck)
     draw_footer(edit frame, layout, advice(app), sealed_keys(round, "c compare"))
   }
 }
@@ -106,7 +106,7 @@ fn draw_profile(edit frame: Frame, layout: Layout, app: App) {
   paint.centered(edit frame, layout.profile, layout.profile.bottom(), caption, paint.muted)
 }
 
-table refusal(notice: Notice) -> Str? {
+table refusal(outcome: KeyOutcome) -> Str? {
   :scan(:jammed)       => "That direction is jammed, so no scan was taken."
   :scan(:repeated)     => "Those rays are already scanned, so no power was used."
   :scan(:out_of_power) => "There's no power for another scan. Pick by number."
@@ -117,26 +117,28 @@ table refusal(notice: Notice) -> Str? {
 
 fn advice(app: App) -> Text {
   round = app.shift.round
-  if app.notice is some(notice) and refusal(notice) is some(message) { return message }
+  if app.key_outcome is some(outcome) and refusal(outcome) is some(message) { return message }
 
   stake = round.points_at_stake()
-  if app.choice is some(choice) {
-    return "Enter names the {round.lineup()[choice].name()} and opens the crate, for {stake} points."
+  if app.pick is some(pick) {
+    return "Enter names the {round.lineup()[pick].name()} and opens the crate, for {stake} points."
   }
 
-  if round.scans.is_empty() and round.is_replacement() {
-    return "This crate was replaced because of the jam. Aim, and press Space to scan."
-  }
-
-  if round.scans.is_empty() {
-    return "Swing the beam with the arrows, and press Space to scan."
-  }
+  if round.scans.is_empty() { return arrival_message(round) }
 
   if round.scans_left() == 0 {
     return "That was the last scan. Pick by number, for {stake} points."
   }
 
   "Pick by number for {stake} points, or spend {points_per_saved_scan} on another scan."
+}
+
+fn arrival_message(round: Round) -> Text {
+  if round.is_replacement() {
+    "This crate was replaced because of the jam. Aim, and press Space to scan."
+  } else {
+    "Swing the beam with the arrows, and press Space to scan."
+  }
 }
 
 fn verdict(round: Round, named: Item) -> Text {

@@ -79,7 +79,7 @@ fn Notepad.rival_after(self, number: Int) -> Int {
 }
 
 fn Notepad.press(edit self, key: Key) {
-  is_open = @rival > 0
+  is_table_open = @rival > 0
   if key.bytes.to_int() is some(number) and number <= @count {
     if number == @rival { @rival = @pick }
     @pick = number
@@ -87,10 +87,10 @@ fn Notepad.press(edit self, key: Key) {
   }
 
   match key {
-    :compare | :back if is_open => @rival = 0
+    :compare | :back if is_table_open => @rival = 0
     :compare if @pick > 0 => @rival = @rival_after(@pick)
-    :tab if is_open => @rival = @rival_after(@rival)
-    :strike if is_open => {
+    :tab if is_table_open => @rival = @rival_after(@rival)
+    :strike if is_table_open => {
       @struck.push(@rival)
       @rival = @rival_after(@rival)
     }

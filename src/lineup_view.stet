@@ -13,7 +13,7 @@ pub table Status | ink: Ink     | before_label: Str | after_label: Str {
   struck         | dimmed       | "x "              | ""
 }
 
-pub fn draw(edit frame: Frame, layout: Layout, lineup: [Item], choice: Size?, struck: Set<Size>) {
+pub fn draw(edit frame: Frame, layout: Layout, lineup: [Item], pick: Size?, struck: Set<Size>) {
   (zoom, room) = (layout.zoom, layout.beside)
   for at, item in lineup {
     // A spare row goes between the slots, so that a label isn't taken for the next silhouette's.
@@ -25,13 +25,7 @@ pub fn draw(edit frame: Frame, layout: Layout, lineup: [Item], choice: Size?, st
       rows: slot_rows,
     }
 
-    status: Status = if choice == at {
-      :picked
-    } else if struck.has(at) {
-      :struck
-    } else {
-      :standing
-    }
+    status: Status = if pick == at { :picked } else if struck.has(at) { :struck } else { :standing }
 
     draw_slot(edit frame, layout, slot, caption(at, item, status), status.ink, (x, y) => {
       if item.covers(zoom.cell(x), zoom.cell(y)) { status.ink } else { paint.backdrop }

@@ -20,11 +20,11 @@ fn stands_over(screen: Screen, label: Str, shape: [List<Bool>], ink: Ink) -> Boo
   corner is not none
 }
 
-fn expect_lineup(screen: Screen, lineup: [Item], choice: Size?, crate_side: Int) {
+fn expect_lineup(screen: Screen, lineup: [Item], pick: Size?, crate_side: Int) {
   for at, item in lineup {
-    (ink, text) = (if choice == at { paint.accent } else { silhouette }, label(at + 1, item))
+    (ink, text) = (if pick == at { paint.accent } else { silhouette }, label(at + 1, item))
     expect stands_over(screen, text, shape_in_crate(item, crate_side), ink)
-    expect (screen.find("> {text} <") is not none) == (choice == at)
+    expect (screen.find("> {text} <") is not none) == (pick == at)
 
     // Nothing touches the label from below, where it could pass for that silhouette's.
     (column, row) = screen.find(text) else panic("it was just found")
@@ -55,11 +55,11 @@ test "every item's silhouette is drawn whole, with room for its label" {
   (kind, (columns, rows)) = (each(Kind.all), each(sizes))
   lineup = Model.all.map(model => Item { kind, model })
   layout = layout.of(columns, rows) else panic("it's large enough")
-  for choice in 0..4 {
+  for pick in 0..4 {
     var frame = Frame.new((columns, rows))
     paint.clear(edit frame)
-    draw(edit frame, layout, lineup, choice, Set())
-    expect_lineup(readback.read(frame), lineup, choice, layout.zoom.pixels(28))
+    draw(edit frame, layout, lineup, pick, Set())
+    expect_lineup(readback.read(frame), lineup, pick, layout.zoom.pixels(28))
   }
 }
 

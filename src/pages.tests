@@ -17,8 +17,8 @@ test "a whole shift ends with a report, and then another can start" {
   for number in 1..=8 {
     expect game.text().contains("Crate {number} of 8")
     answer = game.peek().answer
-    choice = if number == 8 { (answer + 1) % 4 } else { answer }
-    _ = game.press(" {up} {choice + 1}\rn")
+    pick = if number == 8 { (answer + 1) % 4 } else { answer }
+    _ = game.press(" {up} {pick + 1}\rn")
   }
 
   // Seven right answers, which saved 1, 2, 3, 3, 3, 3 and 4 scans.
@@ -36,8 +36,8 @@ test "the report and the running score say how each crate went" {
   for number in 1..=8 {
     (level, lineup) = (game.app.shift.level, copy game.app.shift.round.lineup())
     (answer, used, is_right) = (game.peek().answer, number % 4, number % 3 != 0)
-    choice = if is_right { answer } else { (answer + 1) % lineup.size }
-    opened = game.press(" {right}".repeat(used) + "{choice + 1}\r")
+    pick = if is_right { answer } else { (answer + 1) % lineup.size }
+    opened = game.press(" {right}".repeat(used) + "{pick + 1}\r")
 
     points = if is_right { 100 + 25 * (level.allowance - used) } else { 0 }
     total += points

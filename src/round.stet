@@ -98,14 +98,14 @@ pub fn Round.take_scan(edit self, direction: Direction) -> ScanOutcome {
 }
 
 // Names an item, which opens the crate.
-pub fn Round.name(edit self, choice: Size) {
-  require choice < @crate.lineup.size
+pub fn Round.name(edit self, pick: Size) {
+  require pick < @crate.lineup.size
 
   // Only the first guess counts, and opening the crate doesn't touch up the pictures.
-  claim @guess == ((old @guess) else choice)
+  claim @guess == ((old @guess) else pick)
   claim self == Round { ..old self, guess: @guess }
 
-  if @guess is none { @guess = choice }
+  if @guess is none { @guess = pick }
 }
 
 pub fn Round.truth(self) -> Truth? {

@@ -70,11 +70,11 @@ pub fn Shift.take_scan(edit self, direction: Direction) -> ScanOutcome {
 }
 
 // Names an item of the lineup, which opens the crate and scores it.
-pub fn Shift.name(edit self, choice: Size) {
-  require choice < @round.lineup().size
+pub fn Shift.name(edit self, pick: Size) {
+  require pick < @round.lineup().size
 
   // The item that's named is the one asked for, and only the first guess counts.
-  claim @round.guess == ((old @round).guess else choice)
+  claim @round.guess == ((old @round).guess else pick)
   claim @round.dealt() == (old @round).dealt() and @round.scans == (old @round).scans
   claim identical(self, Shift { ..old self, round: @round, log: @log })
 
@@ -82,7 +82,7 @@ pub fn Shift.name(edit self, choice: Size) {
   claim if (old @round).guess is none {
     answer = @round.dealt().open().answer
     saved = @level.allowance - @round.scans.size
-    @score() == (old self).score() + (if choice == answer { 100 + 25 * saved } else { 0 })
+    @score() == (old self).score() + (if pick == answer { 100 + 25 * saved } else { 0 })
       and @log[@log.size - 1].contents == @round.lineup()[answer]
       and @log[@log.size - 1].scans_used == @round.scans.size
       and @log[@log.size - 1].is_replacement == @round.dealt().is_replacement
@@ -99,7 +99,7 @@ pub fn Shift.name(edit self, choice: Size) {
 
   if @round.guess is not none { return }
 
-  @round.name(choice)
+  @round.name(pick)
   truth = @round.truth() else panic("naming an item opens the crate")
   @log.push(Entry {
     level: @level,

@@ -43,7 +43,7 @@ fn ask_for_room(columns: Int, rows: Int) {
 fn handle_crate(edit app: App) {
   if ui.is_pressed(:char('?')) { app.show_help() }
   if ui.is_pressed(:char('f')) { app.toggle_filter() }
-  if not app.is_open() { return handle_sealed_crate(edit app) }
+  if not app.is_crate_open() { return handle_sealed_crate(edit app) }
 
   // This isn't Enter, or holding that key a moment too long would skip the truth.
   if ui.is_pressed(:char('n')) { app.move_on() }
@@ -57,7 +57,7 @@ fn handle_sealed_crate(edit app: App) {
   if ui.is_pressed(:char(' ')) { app.take_scan() }
   if is_enter_pressed() { app.open_crate() }
   for at, digit in ['1', '2', '3', '4'] {
-    if ui.is_pressed(:char(digit)) { app.choose(at) }
+    if ui.is_pressed(:char(digit)) { app.set_pick(at) }
   }
 
   handle_light_table(edit app)
@@ -70,7 +70,7 @@ fn handle_sealed_crate(edit app: App) {
 }
 
 fn handle_light_table(edit app: App) {
-  if app.rival is none {
+  if not app.is_table_open() {
     if ui.is_pressed(:char('c')) { app.open_table() }
     return
   }

@@ -116,19 +116,19 @@ test "a line feed leaves the help up, and starts a new shift from the report" {
   expect again.contains("Crate 1 of 8") and again.contains("Score 0")
 }
 
-type Choices = List<u8> where it.size <= 60
+type Rolls = List<u8> where it.size <= 60
 
 // Sends one of the keys that the screen listens for, other than q.
-fn send_active_event(edit game: Game, choice: u8) {
+fn send_active_event(edit game: Game, roll: u8) {
   events = game.session.active_events().filter(event => event is not :key(:char('q'), _))
-  game.session.send_event(events[choice % events.size])
+  game.session.send_event(events[roll % events.size])
 }
 
-test "no keys, at any size, break the game" (choices: Choices, wider: u8, taller: u8) {
+test "no keys, at any size, break the game" (rolls: Rolls, wider: u8, taller: u8) {
   var game = start(size: (80 + wider % 50, 24 + taller % 20))
   _ = game.render()
-  for choice in choices {
-    send_active_event(edit game, choice)
+  for roll in rolls {
+    send_active_event(edit game, roll)
     game.session.advance(100ms)
     expect game.text().contains("q quit")
   }
@@ -166,14 +166,14 @@ test "a line feed and Enter do the same on every kind of screen, all through a s
   expect game.app.page is :report
 }
 
-type FewChoices = List<u8> where it.size <= 20
+type FewRolls = List<u8> where it.size <= 20
 
-test "after any keys, a line feed and Enter do the same" (choices: FewChoices) {
+test "after any keys, a line feed and Enter do the same" (rolls: FewRolls) {
   set_time_limit(120s)
   var game = start()
   _ = game.render()
-  for choice in choices {
-    send_active_event(edit game, choice)
+  for roll in rolls {
+    send_active_event(edit game, roll)
     _ = game.render()
     expect_line_feed_is_enter(game)
   }
