@@ -155,22 +155,31 @@ spec fn App.has_only_compared_since(self, before: App) -> Bool {
   identical(self, App { ..before, rival: @rival, struck: @struck, key_outcome: @key_outcome })
 }
 
+// Whether the rival is the next candidate after this one, or there's no rival and none is left.
+spec fn App.has_next_rival_after(self, candidate: Size) -> Bool {
+  count = @shift.round.lineup().size
+  candidate < count
+    and @pick is some(pick)
+    and @rival == rivals.next(count, candidate, pick, @struck)
+}
+
+// Returns the next candidate after this one that the pick can be compared with.
+fn App.rival_after(self, candidate: Size) -> Size? {
+  rivals.next(@shift.round.lineup().size, candidate, try @pick, @struck)
+}
+
 pub fn App.open_table(edit self) {
   require not @is_crate_open()
 
   claim @has_only_compared_since(old self) and @struck == old @struck
-  claim if @pick is some(pick) {
-    @rival == rivals.next(@shift.round.lineup().size, pick, pick, @struck)
-  } else {
-    @rival is none
-  }
+  claim if @pick is some(pick) { @has_next_rival_after(pick) } else { @rival is none }
 
   pick = @pick else {
     @key_outcome = :no_pick
     return
   }
 
-  @rival = rivals.next(@shift.round.lineup().size, pick, pick, @struck)
+  @rival = @rival_after(pick)
   @key_outcome = if @rival is none { :no_rival } else { none }
 }
 
@@ -184,14 +193,14 @@ pub fn App.close_table(edit self) {
 // Does nothing while the table is shut.
 pub fn App.next_rival(edit self) {
   claim @has_only_compared_since(old self) and @struck == old @struck
-  claim if (@pick, old @rival) is (some(pick), some(rival)) {
-    @rival == rivals.next(@shift.round.lineup().size, rival, pick, @struck)
+  claim if (old @rival) is some(rival) {
+    @has_next_rival_after(rival)
   } else {
     identical(self, old self)
   }
 
-  (some(pick), some(rival)) = (@pick, @rival) else return
-  @rival = rivals.next(@shift.round.lineup().size, rival, pick, @struck)
+  (_, rival) = @pair_on_table() else return
+  @rival = @rival_after(rival)
   @key_outcome = none
 }
 
@@ -199,18 +208,18 @@ pub fn App.next_rival(edit self) {
 // the table is shut.
 pub fn App.strike_rival(edit self) {
   claim @has_only_compared_since(old self)
-  claim if (@pick, old @rival) is (some(pick), some(rival)) {
-    @rival == rivals.next(@shift.round.lineup().size, rival, pick, @struck)
-      and every at in 0..@shift.round.lineup().size {
-        @struck.has(at) == ((old @struck).has(at) or at == rival)
-      }
+  claim if (old @rival) is some(rival) {
+    @has_next_rival_after(rival) and every at in 0..@shift.round.lineup().size {
+      @struck.has(at) == ((old @struck).has(at) or at == rival)
+    }
   } else {
     identical(self, old self)
   }
 
-  (some(pick), some(rival)) = (@pick, @rival) else return
+  (_, rival) = @pair_on_table() else return
+  @rival = none  // The rival is never struck out, even while the next is being found.
   @struck.add(rival)
-  @rival = rivals.next(@shift.round.lineup().size, rival, pick, @struck)
+  @rival = @rival_after(rival)
   @key_outcome = none
 }
 
