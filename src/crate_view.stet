@@ -71,20 +71,31 @@ fn draw_footer(edit frame: Frame, layout: Layout, message: Str, keys: Str) {
   paint.centered(edit frame, layout.screen, frame.rows - 1, all_keys, paint.muted)
 }
 
+const header_margin = 1
+
+// The jam's warning leaves this much room for the score, so that it stays put as the score grows.
+const widest_score = "Score 1775".size
+const gap_before_score = 4
+
 fn draw_header(edit frame: Frame, layout: Layout, app: App) {
   (level, round) = (app.shift.level, app.shift.round)
-  paint.text(edit frame, 1, 0, "Crate {Int(level) + 1} of {Level.all.size}: {level.title}")
+  paint.text(
+    edit frame,
+    header_margin,
+    0,
+    "Crate {Int(level) + 1} of {Level.all.size}: {level.title}",
+  )
 
   power = "■ ".repeat(round.scans_left()) + "· ".repeat(round.scans.size)
   paint.centered(edit frame, layout.screen, 0, "Power {power}", paint.accent)
 
-  score = "Score {app.shift.score()}"
-  paint.text(edit frame, frame.columns - score.size - 1, 0, score)
+  (score, score_end) = ("Score {app.shift.score()}", frame.columns - header_margin)
+  paint.text(edit frame, score_end - score.size, 0, score)
 
-  // This ends clear of the longest score, so that it stays put as the score grows.
   jam = round.jam() else return
   warning = "{beam.degrees(jam)}° jammed"
-  paint.text(edit frame, frame.columns - 15 - tui.display_width(warning), 0, warning, paint.accent)
+  warning_end = score_end - widest_score - gap_before_score
+  paint.text(edit frame, warning_end - tui.display_width(warning), 0, warning, paint.accent)
 }
 
 // Shows the scan that's under the beam, or else the latest one, dimmed.

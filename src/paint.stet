@@ -54,11 +54,17 @@ pub fn pixels(edit frame: Frame, area: Area, has_colors: Bool, ink_at: fn(Int, I
   }
 }
 
-// Draws a sample of an ink, two columns wide, and says what it means.
+// A legend is a sample of an ink, a space, and what the ink means.
+const sample_width = 2
+const meaning_offset = sample_width + 1
+
 pub fn legend(edit frame: Frame, left: Int, row: Int, has_colors: Bool, ink: Ink, meaning: Str) {
-  pixels(edit frame, Area { left, top: row, columns: 2, rows: 1 }, has_colors, (_, _) => ink)
-  text(edit frame, left + 3, row, meaning)
+  sample = Area { left, top: row, columns: sample_width, rows: 1 }
+  pixels(edit frame, sample, has_colors, (_, _) => ink)
+  text(edit frame, left + meaning_offset, row, meaning)
 }
+
+pub fn legend_width(meaning: Str) -> Int { meaning_offset + tui.display_width(meaning) }
 
 // A pixel's symbol fills the character, unless that would hide a lighter pixel.
 fn symbol(upper: Ink, lower: Ink) -> Char? {

@@ -39,14 +39,18 @@ pub data Scanner {
   is_aiming: Bool,
 }
 
-// Draws a crate in the middle of the area. `inside` and `outside` get a pixel's column and row,
-// counted from the crate's first cell.
+// Where a pixel is, if it isn't in one of the crate's cells.
+pub type Outside = on_wall | beyond_wall
+
+// Draws a crate in the middle of the area. `inside` and `outside` get where a pixel is, and then
+// its column and row, counted from the crate's first cell. Where `outside` returns none, the wall
+// or the backdrop shows.
 pub fn draw_crate(
   edit frame: Frame,
   area: Area,
   layout: Layout,
   inside: fn(Cell, Int, Int) -> Ink,
-  outside: fn(Bool, Int, Int) -> Ink?,
+  outside: fn(Outside, Int, Int) -> Ink?,
 ) {
   zoom = layout.zoom
   (side, thickness) = (zoom.pixels(grid.side), zoom.half_pixels / 2)
@@ -55,7 +59,8 @@ pub fn draw_crate(
     if grid.cell_at(zoom.cell(x), zoom.cell(y)) is some(cell) { return inside(cell, x, y) }
 
     is_wall = -thickness <= min(x, y) and max(x, y) < side + thickness
-    outside(is_wall, x, y) else if is_wall { wall } else { paint.backdrop }
+    place: Outside = if is_wall { :on_wall } else { :beyond_wall }
+    outside(place, x, y) else if is_wall { wall } else { paint.backdrop }
   })
 }
 
@@ -72,8 +77,8 @@ pub fn draw(edit frame: Frame, layout: Layout, scanner: Scanner) {
 
       shades[scanner.picture[cell]]
     },
-    (is_wall, x, y) => {
-      if not is_wall { return beam_ink(try scanner.beam, x, y, side) }
+    (place, x, y) => {
+      if place is :beyond_wall { return beam_ink(try scanner.beam, x, y, side) }
 
       is_marked =
         scanner.scanned.any(direction => beam.offset(direction, x, y, side).across.abs() < 1.0)

@@ -38,7 +38,7 @@ pub fn draw(edit frame: Frame, layout: Layout, light_table: LightTable) {
   spare_rows = room.rows - height - ratings_rows - text_rows
   pair = Area { ..room, top: room.top + spare_rows / 2, rows: height + 1 }
   draw_pair(edit frame, layout, pair, light_table)
-  draw_legend(edit frame, layout, pair.bottom(), light_table.picture is not none)
+  draw_legends(edit frame, layout, pair.bottom(), light_table.picture is not none)
 
   list = Area { ..room, top: pair.bottom() + 3, rows: ratings_rows }
   paint.centered(edit frame, room, list.top - 1, "How well each direction parts them")
@@ -79,17 +79,25 @@ fn draw_pair(edit frame: Frame, layout: Layout, area: Area, light_table: LightTa
 }
 
 fn unshared_ink(column: Int, row: Int, picture: Picture?) -> Ink {
-  shades = picture else return highlight
-  scanner_view.shades[shades[items.cell_in_crate(column, row)]]
+  shown = picture else return highlight
+  shade = shown[items.cell_in_crate(column, row)]
+  scanner_view.shades[shade]
 }
 
-fn draw_legend(edit frame: Frame, layout: Layout, row: Int, has_picture: Bool) {
+const gap_between_legends = 3
+
+// This bright blue stands for all of the picture's shades.
+const sample_shade = 8
+
+fn draw_legends(edit frame: Frame, layout: Layout, row: Int, has_picture: Bool) {
   (shared, unshared) = ("in both", if has_picture { "one only, as pictured" } else { "one only" })
-  left = layout.beside.left + (layout.beside.columns - shared.size - unshared.size - 9) / 2
+  unshared_offset = paint.legend_width(shared) + gap_between_legends
+  width = unshared_offset + paint.legend_width(unshared)
+  left = layout.beside.left + (layout.beside.columns - width) / 2
   paint.legend(edit frame, left, row, layout.has_colors, shared_ink, shared)
 
-  ink = if has_picture { scanner_view.shades[8] } else { highlight }
-  paint.legend(edit frame, left + shared.size + 6, row, layout.has_colors, ink, unshared)
+  ink = if has_picture { scanner_view.shades[sample_shade] } else { highlight }
+  paint.legend(edit frame, left + unshared_offset, row, layout.has_colors, ink, unshared)
 }
 
 fn draw_ratings(edit frame: Frame, area: Area, light_table: LightTable) {

@@ -53,6 +53,6 @@ pub fn draw(edit frame: Frame, layout: Layout, truth: Truth, answer: Item, named
 }
 
 fn draw_legend(edit frame: Frame, layout: Layout, row: Int, ink: Ink, meaning: Str) {
-  left = layout.beside.left + (layout.beside.columns - meaning.size - 3) / 2
+  left = layout.beside.left + (layout.beside.columns - paint.legend_width(meaning)) / 2
   paint.legend(edit frame, left, row, layout.has_colors, ink, meaning)
 }
