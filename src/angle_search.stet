@@ -33,7 +33,7 @@ pub fn sample_for_lineup(
   }
 
   for _ in 0..samples_to_try {
-    angles = draw_plan(allowance, edit rng)
+    angles = random_angles(allowance, edit rng)
     if fairness.separates_every_item(lineup, packing, angles) { return angles }
   }
 
@@ -41,7 +41,7 @@ pub fn sample_for_lineup(
 }
 
 // Picks a direction from each of `count` sectors, since angles that are spread out show the most.
-fn draw_plan(count: Allowance, edit rng: random.Rng) -> List<Direction> {
+fn random_angles(count: Allowance, edit rng: random.Rng) -> List<Direction> {
   claim result.size == count and has_no_repeats(result)
 
   start = rng.below(beam.direction_count)

@@ -60,6 +60,6 @@ test "the search gives up just when some item can't be found by any choice of an
 
 test "sampling finds no angles for a crate that can't be solved" {
   var rng = random.new(1)
-  lineup = levels.Level.first_day.draw_lineup(edit rng)
+  lineup = levels.Level.first_day.random_lineup(edit rng)
   expect sample_for_lineup(lineup, List.filled(784, 8), 2, edit rng) is none
 }

@@ -23,7 +23,7 @@ pub fn draw(edit frame: Frame, layout: Layout, app: App) {
   }
 
   scanner_view.draw(edit frame, layout, scanner)
-  draw_profile(edit frame, layout, app)
+  draw_profile_panel(edit frame, layout, app)
 
   if (round.truth(), round.guess) is (some(truth), some(guess)) {
     (answer, named) = (round.lineup()[truth.answer], round.lineup()[guess])
@@ -98,8 +98,8 @@ fn draw_header(edit frame: Frame, layout: Layout, app: App) {
   paint.text(edit frame, warning_end - tui.display_width(warning), 0, warning, paint.accent)
 }
 
-// Shows the scan that's under the beam, or else the latest one, dimmed.
-fn draw_profile(edit frame: Frame, layout: Layout, app: App) {
+// Shows the scan that's under the beam, or else the latest one, dimmed. A caption goes below.
+fn draw_profile_panel(edit frame: Frame, layout: Layout, app: App) {
   scans = app.shift.round.scans
   under_beam = scans.first_where(taken => taken.direction == beam.direction(app.position))
   var caption = "Beam {beam.degrees(app.position)}°"
@@ -109,7 +109,14 @@ fn draw_profile(edit frame: Frame, layout: Layout, app: App) {
     // A crate's profiles share a scale, so that they can be compared.
     peak = scans.flat_map(taken => taken.profile).max() else panic("there's a scan")
     ink = if under_beam is none { paint.muted } else { paint.accent }
-    scanner_view.draw_profile(edit frame, layout, shown, app.rays_shown(shown.direction), peak, ink)
+    scanner_view.draw_profile_bars(
+      edit frame,
+      layout,
+      shown,
+      app.rays_shown(shown.direction),
+      peak,
+      ink,
+    )
     caption.add(" · profile {beam.degrees(shown.direction)}°")
   }
 

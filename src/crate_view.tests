@@ -47,7 +47,7 @@ fn expect_bars(screen: Screen, caption: Str, amounts: [Int], peak: Int, ink: pai
 }
 
 // Returns what each ray crossed, starting on the side of the crate's top left cell and ending on
-// that of its top right one. Level rays go from the top down.
+// that of its top right one. Horizontal rays go from the top down.
 fn amounts_from_the_left(contents: Contents, direction: beam.Direction) -> List<Int> {
   amounts = scan.measure(contents, direction).profile
   (top_left, top_right) = (scan.shadow(direction, 0), scan.shadow(direction, 27))

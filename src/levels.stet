@@ -1,4 +1,4 @@
-// What each crate of a shift is like, and how its lineup and packing are drawn. None of this knows
+// What each crate of a shift is like, and how its lineup and packing are chosen. None of this knows
 // which item is the answer, so none of it can hint at that.
 import random { Rng }
 import ./grid { Contents, Density }
@@ -22,7 +22,7 @@ pub table Level | title: Str | kinds: Size | models: Size | straw: Density | lum
 
 pub fn Level.next(self) -> Level? { Level.all.get(Int(self) + 1) }
 
-pub fn Level.draw_lineup(self, edit rng: Rng) -> List<Item> {
+pub fn Level.random_lineup(self, edit rng: Rng) -> List<Item> {
   // There's always a decoy, and there's a number key for each item.
   claim result.size == @kinds * @models and 2 <= result.size <= 4
 
@@ -44,7 +44,7 @@ pub fn Level.draw_lineup(self, edit rng: Rng) -> List<Item> {
 
 // Straw fills the whole crate, and the answer later displaces some of it. Lumps keep clear of every
 // item in the lineup, so that a lump can't pass for a decoy's spout or handle.
-pub fn Level.draw_packing(self, lineup: [Item], edit rng: Rng) -> Contents {
+pub fn Level.random_packing(self, lineup: [Item], edit rng: Rng) -> Contents {
   var packing: Contents = List.filled(grid.cell_count, 0)
   if @straw > 0 {
     for edit density in packing { density = @straw - rng.below(2) }
@@ -52,7 +52,7 @@ pub fn Level.draw_packing(self, lineup: [Item], edit rng: Rng) -> Contents {
 
   var placed = 0
   while placed < @lumps {
-    lump = draw_lump(edit rng)
+    lump = random_lump(edit rng)
     if lineup.any(item => lump.touches(item)) { continue }
 
     density = rng.between(lightest_lump, grid.solid)
@@ -67,7 +67,7 @@ const lightest_lump = 4
 
 data Lump { left: Int, top: Int, width: Int, height: Int }
 
-fn draw_lump(edit rng: Rng) -> Lump {
+fn random_lump(edit rng: Rng) -> Lump {
   (width, height) = (rng.between(2, 4), rng.between(2, 4))
   Lump {
     left: rng.between(0, grid.side - width),

@@ -100,11 +100,13 @@ pub fn bars(edit frame: Frame, area: Area, ink: Ink, height_at: fn(Int) -> Int) 
 const eighths = [" ", "▁", "▂", "▃", "▄", "▅", "▆", "▇", "█"]
 
 // Returns a bar that runs to the right, given its length in eighths of a column.
-pub fn level_bar(length: Size) -> Text { "█".repeat(length / 8) + level_eighths[length % 8] }
+pub fn horizontal_bar(length: Size) -> Text {
+  "█".repeat(length / 8) + horizontal_eighths[length % 8]
+}
 
-const level_eighths = ["", "▏", "▎", "▍", "▌", "▋", "▊", "▉"]
+const horizontal_eighths = ["", "▏", "▎", "▍", "▌", "▋", "▊", "▉"]
 
-test level_bar {
+test horizontal_bar {
   0  => ""
   1  => "▏"
   8  => "█"

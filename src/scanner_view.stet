@@ -105,7 +105,7 @@ fn is_ray(position: Position, x: Int, y: Int, side: Int) -> Bool {
 
 // Draws a bar for each of a scan's first `rays_shown` rays, in their order on the screen. `peak` is
 // the amount that fills the height.
-pub fn draw_profile(
+pub fn draw_profile_bars(
   edit frame: Frame,
   layout: Layout,
   taken: Scan,

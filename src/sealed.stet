@@ -41,20 +41,20 @@ pub type Crate {
 // What's found when a crate is opened.
 pub data Truth { answer: Size, contents: Contents, checked_angles: List<Direction> }
 
-// Keeps drawing crates until one passes the check. The answer is picked only after that, so a
+// Keeps making random crates until one passes the check. The answer is chosen only after that, so a
 // player learns nothing about it from the fact that this crate was dealt.
 pub fn deal(level: Level, edit rng: Rng) -> Crate {
   claim result.allowance == level.allowance and result.lineup.size == level.kinds * level.models
   claim result.jam is none
 
-  // The answer is the last thing drawn, and it's drawn from the whole lineup.
-  claim last Rng.below(_, choices) returned drawn
+  // The answer is the last thing chosen, and it's chosen from the whole lineup.
+  claim last Rng.below(_, choices) returned chosen
     and choices == result.lineup.size
-    and drawn == result.answer
+    and chosen == result.answer
 
   loop {
-    lineup = level.draw_lineup(edit rng)
-    packing = level.draw_packing(lineup, edit rng)
+    lineup = level.random_lineup(edit rng)
+    packing = level.random_packing(lineup, edit rng)
     if angle_search.sample_for_lineup(lineup, packing, level.allowance, edit rng)
         is some(checked_angles) {
       answer = rng.below(lineup.size)

@@ -50,12 +50,12 @@ test "at every level, with a checked angle jammed, the new angles lead a player 
   (level, seed) = (each(Level.all), u32(each(1..=2)))
   var after_plain = random.new(seed)
   checked_angles = deal(level, edit after_plain).open().checked_angles
-  next_draw = after_plain.next()
+  next_number = after_plain.next()
   for jam in checked_angles {
     var after_jammed = random.new(seed)
     crate = deal_with_jam(level, jam, seed, edit after_jammed)
     expect_solvable(crate, jam)
-    expect crate.allowance == level.allowance and after_jammed.next() == next_draw
+    expect crate.allowance == level.allowance and after_jammed.next() == next_number
   }
 }
 

@@ -113,7 +113,7 @@ fn draw_ratings(edit frame: Frame, area: Area, light_table: LightTable) {
     label = " {marks}" + "{beam.degrees(direction)}°".pad_start(4) + "{rating}% ".pad_start(6)
 
     // The bar is rounded up, so that only a blind direction has none.
-    bar = paint.level_bar((rating * 8 * (width - tui.display_width(label))).ceil_div(100))
+    bar = paint.horizontal_bar((rating * 8 * (width - tui.display_width(label))).ceil_div(100))
     left = area.left + direction / ratings_per_column * width
     row = area.top + direction % ratings_per_column * height + height / 2
     ink = if is_beam { paint.accent } else if is_scanned { paint.muted } else { paint.normal }

@@ -145,7 +145,7 @@ test "without colors, any miss can be read from the opened crate" (
   if answer == named { return }
 
   var rng = random.new(seed)
-  packing = level.draw_packing([answer, named], edit rng)
+  packing = level.random_packing([answer, named], edit rng)
   for size in sizes { expect_readable(answer, named, packing, size) }
 }
 
@@ -153,7 +153,7 @@ test "without colors, every miss between twins can be read on the smallest scree
   kind = each(Kind.all)
   twins = Model.all.map(model => Item { kind, model })
   var rng = random.new(1)
-  packing = Level.last_call.draw_packing(twins, edit rng)
+  packing = Level.last_call.random_packing(twins, edit rng)
   for answer in twins {
     for named in twins {
       if answer != named { expect_readable(answer, named, packing, (80, 24)) }
