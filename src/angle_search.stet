@@ -1,13 +1,12 @@
 // Finds angles that solve a crate: by sampling when it's dealt, and by trying every choice when a
 // jam rules out the sampled one. None of this knows which item is the answer, so whether it
 // succeeds can't hint at that.
-import random
+import random { Rng }
 import ./beam { Direction }
 import ./fairness
 import ./grid { Contents }
 import ./items { Item }
 import ./levels { Allowance }
-import ./sealed
 
 pub spec fn has_no_repeats(angles: [Direction]) -> Bool {
   every i in 0..angles.size {
@@ -24,7 +23,7 @@ pub fn sample_for_lineup(
   lineup: [Item],
   packing: Contents,
   allowance: Allowance,
-  edit rng: random.Rng,
+  edit rng: Rng,
 ) -> List<Direction>? {
   claim if result is some(angles) {
     angles.size <= allowance
@@ -41,7 +40,7 @@ pub fn sample_for_lineup(
 }
 
 // Picks a direction from each of `count` sectors, since angles that are spread out show the most.
-fn random_angles(count: Allowance, edit rng: random.Rng) -> List<Direction> {
+fn random_angles(count: Allowance, edit rng: Rng) -> List<Direction> {
   claim result.size == count and has_no_repeats(result)
 
   start = rng.below(beam.direction_count)
